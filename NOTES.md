@@ -1,0 +1,14 @@
+# Notes
+
+## Open questions
+- **What is plausible?** The spec doesn't say. I chose 270 days, about nine months, as the furthest that a trip lies from its scan or issue date, and a flight from the one before. It's generous because hiding a live pass is worse than showing a used one. But a pass with no issue date that's saved more than 270 days early is taken for the year before's, and may be hidden.
+- **What is "wrongly hidden"?** A barcode doesn't hold its true dates, so the new version is the judge: a pass is wrongly hidden if the old function hides it and the new version shows it.
+- **What exactly does the app's function do?** Its source wasn't given, so legacy/ is written from the spec. I assumed that it goes by the last flight and keeps a pass for two days after it. The new version keeps those two days, so that a sweep shows only mistakes about the year.
+- **Do offsets change with the season?** I assumed one offset for each airport. Offsets only settle the order of flights, where an hour seldom matters.
+
+## Rules that always hold
+1. Day 366 is never placed in a year that lacks it, and every date has the day number that's in the barcode.
+2. My flights are dated in the order that I fly them, once the airports' offsets are applied.
+3. If my pass has two plausible readings, it stays visible and is marked uncertain.
+4. My pass is hidden only if it has just one plausible reading, and that trip is over. A pass that can't be dated stays visible.
+5. A sweep lists every scan date on which the old function would wrongly hide my pass, and no other.
