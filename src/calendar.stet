@@ -1,0 +1,20 @@
+// Turns a day number into a date.
+import time { Date }
+
+pub type DayOfYear = Int where 1 <= it <= 366
+
+pub spec fn is_leap_year(year: Int) -> Bool {
+  year % 4 == 0 and (year % 100 != 0 or year % 400 == 0)
+}
+
+// Returns none if the year lacks that day, or is outside the calendar's years, 0 to 9999.
+pub fn date_in_year(year: Int, day: DayOfYear) -> Date? {
+  claim (result is not none) == (0 <= year <= 9999 and (day <= 365 or is_leap_year(year)))
+  claim every date: Date {
+    (result == date) == (date.year == year and date.day_of_year() == day)
+  }
+
+  new_year = try Date.of(year, 1, 1)
+  date = try new_year.plus_days(day - 1)
+  if date.year == year { date } else { none }
+}
