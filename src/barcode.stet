@@ -1,0 +1,88 @@
+// Reads the text of a boarding pass barcode, in IATA's format M (Resolution 792). Only what bears
+// on dates is kept, so a passenger's name or booking code can't reach the output.
+import cursor { Cursor }
+import ./calendar { DayOfYear }
+
+pub type Airport = Text
+  where it.size == 3 and it.bytes.all(letter => letter is 'A'..='Z'),
+    "must be three capital letters"
+
+// The day is the one on the calendar at the origin.
+pub data Flight { origin: Airport, destination: Airport, day: DayOfYear }
+
+pub type Digit = Int where 0 <= it <= 9
+
+// A barcode gives only the last digit of the year of issue.
+pub data IssueDate { year_digit: Digit, day: DayOfYear }
+
+// The flights are in travel order.
+pub data Pass { flights: List<Flight>, issued: IssueDate? } where flights.size > 0
+
+pub table Problem | message: LogLine {
+  not_a_pass      | "a barcode begins with M and a count of flights from 1 to 9"
+  cut_short       | "the barcode is cut short"
+  bad_airport     | "an airport isn't three capital letters"
+  bad_day         | "a flight's day isn't from 001 to 366"
+  bad_size        | "a section's size isn't two hex digits"
+  bad_version     | "the first flight's extra section doesn't begin with >"
+  bad_issue_date  | "the issue date isn't a digit and a day from 001 to 366"
+  trailing_text   | "what follows the last flight isn't a signature"
+}
+
+pub fn parse(barcode: [u8]) -> Pass {
+  var fields = cursor.new(barcode)
+  if next(edit fields, 1) != "M".bytes { fail Problem.not_a_pass }
+  count = next(edit fields, 1).parse_digits(10) else fail Problem.not_a_pass
+  if count == 0 { fail Problem.not_a_pass }
+  _ = next(edit fields, 21)  // passenger's name, kind of ticket
+
+  var flights: List<Flight> = [next_flight(edit fields)]
+  issued = parse_issue_date(next_section(edit fields))
+  for _ in 1..count {
+    flights.push(next_flight(edit fields))
+    _ = next_section(edit fields)
+  }
+
+  // A signature begins with ^, or with > in early versions. Anything else could be a lost flight.
+  if fields.rest.trim() is not [] | ['^', ..] | ['>', ..] { fail Problem.trailing_text }
+  Pass { flights, issued }
+}
+
+fn next(edit fields: Cursor, size: Int) -> [u8] {
+  fields.bytes(size) catch _ { fail Problem.cut_short }
+}
+
+// A section begins with its size.
+fn next_section(edit fields: Cursor) -> [u8] {
+  size = next(edit fields, 2).parse_digits(16) else fail Problem.bad_size
+  next(edit fields, Int(size))
+}
+
+fn next_flight(edit fields: Cursor) -> Flight {
+  _ = next(edit fields, 7)  // booking code
+  origin = parse_airport(next(edit fields, 3)) else fail Problem.bad_airport
+  destination = parse_airport(next(edit fields, 3)) else fail Problem.bad_airport
+  _ = next(edit fields, 8)  // airline, flight number
+  day = parse_day(next(edit fields, 3)) else fail Problem.bad_day
+  _ = next(edit fields, 11)  // cabin, seat, check-in number, passenger's status
+  Flight { origin, destination, day }
+}
+
+fn parse_airport(field: [u8]) -> Airport? { Airport.of(try field.utf8()) }
+
+fn parse_day(field: [u8]) -> DayOfYear? { DayOfYear.of(try field.parse_digits(10)) }
+
+// The first flight's section holds one about the whole pass, which may stop after any field.
+fn parse_issue_date(section: [u8]) -> IssueDate? {
+  if section.trim().is_empty() { return none }
+  var fields = cursor.new(section)
+  if not next(edit fields, 2).starts_with(">") { fail Problem.bad_version }
+  if fields.is_at_end() { return none }
+
+  // It follows the kind of passenger, where they checked in and where the pass was issued.
+  field = try next_section(edit fields).slice(3, 7)
+  if field == "    ".bytes or field == "0000".bytes { return none }
+  year_digit = field[0].to_digit(10) else fail Problem.bad_issue_date
+  day = parse_day(field[1..]) else fail Problem.bad_issue_date
+  IssueDate { year_digit, day }
+}

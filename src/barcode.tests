@@ -1,0 +1,62 @@
+import ./samples { barcode_of }
+
+// This has every part: two flights, an issue date, a bag tag, airline data and a signature.
+const full = "M2DESMARAIS/LUC       EABC123 YULFRAAC 0834 226F001A0025 14D"
+  + ">6181WW6225BAC 00141234560032A0141234567890 1AC AC 1234567890123    20KYLX58Z"
+  + "DEF456 FRAGVALH 3664 227C012C0002 12E2A0140987654321 1AC AC 1234567890123    2PCNWQ"
+  + "^108GIWVC5EH"
+
+test "a barcode with only the required fields" {
+  expect parse("M1DESMARAIS/LUC       EABC123 YULFRAAC 0834 326J001A0025 100")
+    == Pass { flights: [Flight { origin: "YUL", destination: "FRA", day: 326 }], issued: none }
+}
+
+test "a barcode with every part" {
+  expect parse(full) == Pass {
+    flights: [
+      Flight { origin: "YUL", destination: "FRA", day: 226 },
+      Flight { origin: "FRA", destination: "GVA", day: 227 },
+    ],
+    issued: IssueDate { year_digit: 6, day: 225 },
+  }
+}
+
+test "a barcode that stops anywhere before its signature is refused" {
+  signature = full.find('^') else panic("it has one")
+  expect parse(full.bytes[..each(0..signature)]) fails :cut_short
+}
+
+test "an issue date may be blank, zeros or left off" {
+  expect parse(barcode_of([("LHRJFK", 5)], each("    ", "0000"))).issued is none
+  required = barcode_of([("LHRJFK", 5)]).first_bytes(58)
+  expect parse(required + each("02  ", "02>6", "04>600", "07>6030WW")).issued is none
+}
+
+test "each damaged field is named" {
+  good = barcode_of([("LHRJFK", 5)], "6360")
+  expect parse(good.replace("M1", each("S1", "M0", "MM"))) fails :not_a_pass
+  expect parse(good.replace(each("LHR", "JFK"), "L-R")) fails :bad_airport
+  expect parse(good.replace("005", each("000", "367", "+05", "   "))) fails :bad_day
+  expect parse(good.replace("0B", "0G")) fails :bad_size
+  expect parse(good.replace(">", "<")) fails :bad_version
+  expect parse(good.replace("6360", each("X360", "6367", "6000"))) fails :bad_issue_date
+}
+
+test "a flight that the count leaves out isn't dropped" {
+  expect parse(full.replace("M2", "M1")) fails :trailing_text
+}
+
+type Days = List<DayOfYear> where 1 <= it.size <= 9
+
+test "what's written is read back" (days: Days, issued: IssueDate) {
+  pass = parse(
+    barcode_of(days.map(day => ("LHRJFK", Int(day))), "{issued.year_digit}{issued.day.zero_pad(3)}")
+  )
+  expect pass.flights.map(flight => flight.day) == days and pass.issued == issued
+}
+
+test "a changed byte is read or refused, with no panic" (position: u8, byte: u8) {
+  var damaged = copy full.bytes
+  damaged[Int(position) % damaged.size] = byte
+  _ = parse(damaged) catch _ {}
+}

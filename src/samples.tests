@@ -1,0 +1,12 @@
+// Helpers that the other tests share.
+
+// Writes a barcode. A flight is its two airports and its day, as in ("LHRJFK", 5).
+pub fn barcode_of(flights: [(Str, Int)], issued: Str? = none) -> Text {
+  var text = "M{flights.size}DOE/JANE            E"
+  for index, (route, day) in flights {
+    text.add("ABC123 {route}XY 0123 {day.zero_pad(3)}Y012A0034 1")
+    text.add(if index == 0 and issued is some(field) { "0B>6070WW{field}" } else { "00" })
+  }
+
+  text
+}
