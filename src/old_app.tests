@@ -1,9 +1,9 @@
 // These tests call the real C function, and pin down its mistakes as well as its successes.
 import time
+import ./samples { on }
 
 fn guess(day: u16, scanned: Str) -> (Text, Bool) {
-  today = time.Date.read(scanned) else panic("that's a date")
-  answer = OldApp.guess(day, today.start_of_day())
+  answer = OldApp.guess(day, on(scanned).start_of_day())
   ("{time.date(answer.flight)}", answer.is_hidden)
 }
 

@@ -1,4 +1,7 @@
 // Helpers that the other tests share.
+import time { Date }
+
+pub fn on(text: Str) -> Date { Date.read(text) else panic("that's a date") }
 
 // Writes a barcode. A flight is its two airports and its day, as in ("LHRJFK", 5).
 pub fn barcode_of(flights: [(Str, Int)], issued: Str? = none) -> Text {
