@@ -1,0 +1,64 @@
+// These tests run the real main on a simulated machine.
+import server/scenarios { CommandResult, run_command, write_file }
+import ./samples { barcode_of }
+
+const sample_passes: [u8] = embed "../samples/passes.txt"
+const sample_airports: [u8] = embed "../samples/airports.csv"
+
+fn with_samples(scene: fn()) {
+  scenarios.run(main, autostart: false, () => {
+    write_file("passes", sample_passes)
+    write_file("airports", sample_airports)
+    scene()
+  })
+}
+
+test "resolve dates each pass" with scenarios {
+  with_samples(() => {
+    stdout = """
+      line,flights,visible,status,dates,reason
+      1,LHR-JFK,yes,current,2027-01-05,
+      2,LHR-DXB DXB-DEL,yes,current,2026-12-31 2027-01-01,
+      3,AKL-HNL HNL-LAX,yes,current,2027-01-01 2026-12-31,
+      4,JFK-LHR,no,expired,2026-12-06,
+      5,DEL-LHR,yes,uncertain,2026-06-19 or 2027-06-19,
+      6,DEL-LHR,no,expired,2026-06-19,
+      7,LHR-DEL,yes,current,2027-01-20,
+      8,JFK-LAX,yes,undated,,no plausible dates
+
+      """
+    expect run_command("resolve passes --airports airports --scanned 2026-12-20")
+      == CommandResult { stdout }
+  })
+}
+
+test "the scan date is today unless it's given" with scenarios {
+  with_samples(() => {
+    today = time.date(Clock.now())
+    input = barcode_of([("LHRJFK", today.day_of_year())])
+    expect run_command("resolve - --airports airports", input: input)
+      == CommandResult { stdout: "{report.resolve_header}1,LHR-JFK,yes,current,{today},\n" }
+  })
+}
+
+test "a damaged barcode is reported, and the rest are still read" with scenarios {
+  with_samples(() => {
+    input = "\r\nM1DOE\r\n{barcode_of([("SYDJFK", 5)])}\r\n"
+    expect run_command("resolve - --airports airports", input: input) == CommandResult {
+      exit_code: 1,
+      stdout: "{report.resolve_header}3,SYD-JFK,yes,undated,,no offset for SYD\n",
+      stderr: "passdate: line 2: the barcode is cut short\n",
+    }
+  })
+}
+
+test "a bad file or date stops the command before it prints" with scenarios {
+  with_samples(() => {
+    write_file("twice", "airport,offset\nLHR,+00:00\nLHR,+01:00\n")
+    expect run_command("resolve passes --airports twice")
+      == CommandResult { exit_code: 2, stderr: "passdate: twice: \"LHR\" is listed twice\n" }
+    expect run_command("resolve lost --airports airports")
+      == CommandResult { exit_code: 2, stderr: "passdate: \"lost\": no such file or folder\n" }
+    expect run_command("resolve passes --airports airports --scanned 2027-02-29").exit_code == 2
+  })
+}
