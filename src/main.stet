@@ -5,20 +5,29 @@ import time { Date }
 import ./airports { Offsets }
 import ./barcode { Pass }
 import ./report
+import ./sweep
 import ./verdict
 
 // Works out the years of boarding passes. PASSES has a barcode on each line, and - is standard
 // input.
 type Command =
   | resolve(passes: cli.FileOrDash, Resolve)  // date each pass, and say whether it's shown
+  | sweep(passes: cli.FileOrDash, Sweep)      // list the passes that the old app wrongly hides
 
 data Resolve {
   airports: cli.File,  // CSV with the columns airport and offset, as in DEL,+05:30
   scanned: Date?,      // the scan date, as YYYY-MM-DD (default: today, in UTC)
 }
 
+data Sweep {
+  airports: cli.File,  // CSV with the columns airport and offset, as in DEL,+05:30
+  from: Date,          // the first scan date, as YYYY-MM-DD
+  to: Date,            // the last scan date
+} where from <= to, "--from is after --to"
+
 Command is cli.Cli
 Resolve is cli.Cli { scanned as "--scanned DATE" }
+Sweep is cli.Cli { from as "--from DATE", to as "--to DATE" }
 
 const bad_barcode_code: u8 = 1
 const bad_file_code: u8 = 2
@@ -62,9 +71,18 @@ fn run_resolve(passes: cli.FileOrDash, options: Resolve) -> u8 {
   })
 }
 
+fn run_sweep(passes: cli.FileOrDash, options: Sweep) -> u8 {
+  offsets = read_offsets(options.airports)
+  print_table(passes, report.sweep_header, (line_number, pass) => {
+    spans = sweep.wrongly_hidden(pass, offsets, options.from, options.to)
+    spans.map(span => report.sweep_row(line_number, pass, span)).join("")
+  })
+}
+
 fn run(command: Command) -> u8 {
   match command {
     :resolve(passes, options) => run_resolve(passes, options)
+    :sweep(passes, options) => run_sweep(passes, options)
   }
 }
 

@@ -62,3 +62,25 @@ test "a bad file or date stops the command before it prints" with scenarios {
     expect run_command("resolve passes --airports airports --scanned 2027-02-29").exit_code == 2
   })
 }
+
+test "sweep lists the passes that the old function wrongly hides" with scenarios {
+  with_samples(() => {
+    stdout = """
+      line,flights,hidden_from,hidden_to,old_date,status,dates,reason
+      1,LHR-JFK,2026-12-01,2026-12-31,2026-01-05,current,2027-01-05,
+      2,LHR-DXB DXB-DEL,2026-12-01,2026-12-31,2026-01-01,current,2026-12-31 2027-01-01,
+      5,DEL-LHR,2026-12-01,2026-12-31,2026-06-19,uncertain,2026-06-19 or 2027-06-19,
+      7,LHR-DEL,2026-12-17,2026-12-31,2026-01-20,current,2027-01-20,
+
+      """
+    expect run_command("sweep passes --airports airports --from 2026-12-01 --to 2027-01-31")
+      == CommandResult { stdout }
+  })
+}
+
+test "a sweep can't run backward" with scenarios {
+  with_samples(() => {
+    refusal = run_command("sweep passes --airports airports --from 2027-01-02 --to 2027-01-01")
+    expect refusal.exit_code == 2 and refusal.stderr.contains("--from is after --to")
+  })
+}

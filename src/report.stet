@@ -1,6 +1,7 @@
 // Writes results as CSV. No cell can hold a comma or a quote, so none needs quoting.
 import ./barcode { Pass }
 import ./readings { Reading }
+import ./sweep { Span }
 import ./verdict { Reason, Verdict }
 
 pub const resolve_header = "line,flights,visible,status,dates,reason\n"
@@ -8,6 +9,13 @@ pub const resolve_header = "line,flights,visible,status,dates,reason\n"
 pub fn resolve_row(line_number: Int, pass: Pass, judged: Verdict) -> Text {
   visible = if judged.is_visible() { "yes" } else { "no" }
   "{line_number},{route(pass)},{visible},{verdict_cells(judged)}\n"
+}
+
+pub const sweep_header = "line,flights,hidden_from,hidden_to,old_date,status,dates,reason\n"
+
+pub fn sweep_row(line_number: Int, pass: Pass, span: Span) -> Text {
+  correction = verdict_cells(span.mistake.correction)
+  "{line_number},{route(pass)},{span.from},{span.to},{span.mistake.old_date},{correction}\n"
 }
 
 fn route(pass: Pass) -> Text {

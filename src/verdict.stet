@@ -20,8 +20,10 @@ pub fn Verdict.is_visible(self) -> Bool {
 }
 
 pub fn resolve(pass: Pass, offsets: Offsets, scanned: Date) -> Verdict {
-  legs = legs_of(pass.flights, offsets) catch reason { return :undated(reason) }
+  // The issue date comes first, since a sweep skips a pass that isn't issued, whatever else it
+  // lacks.
   anchor = anchor_of(pass.issued, scanned) catch reason { return :undated(reason) }
+  legs = legs_of(pass.flights, offsets) catch reason { return :undated(reason) }
   weigh(legs, anchor, scanned)
 }
 
