@@ -18,3 +18,13 @@ pub fn date_in_year(year: Int, day: DayOfYear) -> Date? {
   date = try new_year.plus_days(day - 1)
   if date.year == year { date } else { none }
 }
+
+pub proof fn years_are_near(date: Date, other: Date) {
+  claim if other.day_number() - date.day_number() <= 365 { other.year <= date.year + 1 }
+}
+
+pub proof fn day_recurs_yearly(date: Date, other: Date) {
+  claim if date.day_of_year() == other.day_of_year() and date != other {
+    (other.day_number() - date.day_number()).abs() >= 365
+  }
+}

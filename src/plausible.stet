@@ -1,0 +1,35 @@
+// What makes a reading plausible. The claims judge the search in readings.stet by these
+// definitions, so they share none of its code or constants.
+import time { Date }
+import ./readings { Anchor, Leg }
+
+pub spec fn is_plausible(dates: [Date], legs: [Leg], anchor: Anchor) -> Bool {
+  is_one_trip(dates, legs) and runs_in_order(dates, legs) and lies_near(dates, anchor)
+}
+
+// Each date has its flight's day number, and follows within 270 days of the one before.
+pub spec fn is_one_trip(dates: [Date], legs: [Leg]) -> Bool {
+  dates.size == legs.size
+    and every at in 0..dates.size { dates[at].day_of_year() == legs[at].day }
+    and every at in 1..dates.size { dates[at].day_number() - dates[at - 1].day_number() <= 270 }
+}
+
+// When a date begins at an airport, in minutes of UTC. It ends 1440 later.
+pub spec fn midnight(date: Date, offset: Int) -> Int { date.day_number() * 1440 - offset }
+
+// No flight's day is over by the time that an earlier flight's begins.
+pub spec fn runs_in_order(dates: [Date], legs: [Leg]) -> Bool {
+  dates.size == legs.size and every later in 0..dates.size {
+    every earlier in 0..later {
+      midnight(dates[earlier], legs[earlier].offset)
+        < midnight(dates[later], legs[later].offset) + 1440
+    }
+  }
+}
+
+pub spec fn lies_near(dates: [Date], anchor: Anchor) -> Bool {
+  days_before = if anchor.event is :issue { 2 } else { 270 }
+  dates.size > 0
+    and dates[0].day_number() <= anchor.date.day_number() + 270
+    and dates[dates.size - 1].day_number() >= anchor.date.day_number() - days_before
+}
