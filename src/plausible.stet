@@ -1,7 +1,35 @@
-// What makes a reading plausible. The claims judge the search in readings.stet by these
-// definitions, so they share none of its code or constants.
+// What makes a reading plausible. The claims judge readings.stet and verdict.stet by these
+// definitions, which share none of their code or constants.
 import time { Date }
+import ./airports { Offsets }
+import ./barcode { Flight, IssueDate, Pass }
 import ./readings { Anchor, Leg }
+
+pub spec fn is_reading(dates: [Date], pass: Pass, offsets: Offsets, scanned: Date) -> Bool {
+  has_offsets(pass.flights, offsets) and any anchor: Anchor {
+    is_anchor(anchor, pass.issued, scanned)
+      and is_plausible(dates, with_offsets(pass.flights, offsets), anchor)
+  }
+}
+
+pub spec fn has_offsets(flights: [Flight], offsets: Offsets) -> Bool {
+  every flight in flights { offsets.has(flight.origin) }
+}
+
+// This means something only if has_offsets holds.
+pub spec fn with_offsets(flights: [Flight], offsets: Offsets) -> [Leg] {
+  flights.map(flight => Leg { day: flight.day, offset: offsets.get(flight.origin) else 0 })
+}
+
+// The issue date if the barcode has one, and otherwise the scan date.
+pub spec fn is_anchor(anchor: Anchor, issue_date: IssueDate?, scanned: Date) -> Bool {
+  issued = issue_date else return anchor.event is :scan and anchor.date == scanned
+  anchor.event is :issue
+    and anchor.date.year % 10 == issued.year_digit
+    and anchor.date.day_of_year() == issued.day
+    and scanned.year - 8 <= anchor.date.year <= scanned.year + 1
+    and anchor.date.day_number() <= scanned.day_number() + 2
+}
 
 pub spec fn is_plausible(dates: [Date], legs: [Leg], anchor: Anchor) -> Bool {
   is_one_trip(dates, legs) and runs_in_order(dates, legs) and lies_near(dates, anchor)

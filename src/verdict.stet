@@ -3,6 +3,7 @@ import time { Date, days_between }
 import ./airports { Offsets }
 import ./barcode { Airport, Flight, IssueDate, Pass }
 import ./calendar { date_in_year }
+import ./plausible { has_offsets, is_anchor, is_plausible, is_reading, with_offsets }
 import ./readings { Anchor, Leg, Reading }
 
 pub type Verdict = current(Reading) | expired(Reading) | uncertain(List<Reading>) | undated(Reason)
@@ -13,13 +14,36 @@ pub type Reason = no_offset(Airport) | no_such_issue_date | issued_after_scan | 
 const days_kept = 2
 
 pub fn Verdict.is_visible(self) -> Bool {
+  claim result == (self is not :expired(_))
+
   match self {
     :current(_) | :uncertain(_) | :undated(_) => true
     :expired(_) => false
   }
 }
 
+pub spec fn Verdict.offers(self, dates: Reading) -> Bool {
+  match self {
+    :current(only) | :expired(only) => dates == only
+    :uncertain(found) => found.has(dates)
+    :undated(_) => false
+  }
+}
+
 pub fn resolve(pass: Pass, offsets: Offsets, scanned: Date) -> Verdict {
+  claim never panics
+
+  // It offers every plausible reading, and no other.
+  claim every dates: Reading {
+    result.offers(dates) == is_reading(dates, pass, offsets, scanned)
+  }
+
+  claim if result is :uncertain(found) { found.size >= 2 and found[0] != found[1] }
+
+  // With just one, the pass is kept until two days after its last flight.
+  claim if result is :current(dates) { days_between(dates[dates.size - 1], scanned) <= 2 }
+  claim if result is :expired(dates) { days_between(dates[dates.size - 1], scanned) > 2 }
+
   // The issue date comes first, since a sweep skips a pass that isn't issued, whatever else it
   // lacks.
   anchor = anchor_of(pass.issued, scanned) catch reason { return :undated(reason) }
@@ -28,6 +52,9 @@ pub fn resolve(pass: Pass, offsets: Offsets, scanned: Date) -> Verdict {
 }
 
 fn legs_of(flights: [Flight], offsets: Offsets) -> List<Leg> {
+  claim succeeds == has_offsets(flights, offsets)
+  claim if succeeds { result == with_offsets(flights, offsets) }
+
   var legs = List<Leg>()
   for flight in flights {
     offset = offsets.get(flight.origin) else fail Reason.no_offset(flight.origin)
@@ -38,6 +65,10 @@ fn legs_of(flights: [Flight], offsets: Offsets) -> List<Leg> {
 }
 
 fn anchor_of(issue_date: IssueDate?, scanned: Date) -> Anchor {
+  claim every anchor: Anchor {
+    is_anchor(anchor, issue_date, scanned) == (succeeds and result == anchor)
+  }
+
   issued = issue_date else return Anchor { event: :scan, date: scanned }
 
   // Next year counts, since it may have begun where the pass was issued. And if the phone's clock
@@ -51,6 +82,7 @@ fn anchor_of(issue_date: IssueDate?, scanned: Date) -> Anchor {
 
 fn weigh(legs: [Leg], anchor: Anchor, scanned: Date) -> Verdict {
   require legs.size > 0
+  claim every dates: Reading { result.offers(dates) == is_plausible(dates, legs, anchor) }
 
   found = readings.find(legs, anchor)
   match found {
