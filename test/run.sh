@@ -1,0 +1,24 @@
+#!/bin/sh
+# Runs the built program, $PROGRAM, with the real C function and on large inputs.
+set -eu
+
+expect() {
+  [ "$1" = "$2" ] || { echo "expected '$2', but got '$1'"; exit 1; }
+}
+
+printf 'airport,offset\nLHR,+00:00\n' > airports.csv
+january='M1DOE/JANE            EABC123 LHRJFKXY 0123 005Y012A0034 100'
+
+# Every year has one span that's uncertain and one that's certain. 2100 has no leap day.
+echo "$january" | "$PROGRAM" sweep - --airports airports.csv --from 1950-01-01 --to 2149-12-31 > out
+expect "$(grep -c ,uncertain, out)" 200
+expect "$(grep -c ,current, out)" 200
+expect "$(grep ^1,LHR-JFK,2100-10 out)" 1,LHR-JFK,2100-10-03,2100-12-31,2100-01-05,current,2101-01-05,
+
+yes "$january" | head -n 200000 > passes.txt
+"$PROGRAM" resolve passes.txt --airports airports.csv --scanned 2026-12-20 > out
+expect "$(grep -c ,LHR-JFK,yes,current,2027-01-05, out)" 200000
+
+code=0
+echo M1DOE | "$PROGRAM" resolve - --airports airports.csv > out 2> err || code=$?
+expect "$code $(cat err)" '1 passdate: line 1: the barcode is cut short'
