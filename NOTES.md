@@ -12,3 +12,15 @@
 3. If my pass has two plausible readings, it stays visible and is marked uncertain.
 4. My pass is hidden only if it has just one plausible reading, and that trip is over. A pass that can't be dated stays visible.
 5. A sweep lists every scan date on which the old function would wrongly hide my pass, and no other.
+
+## Other rules
+- An issue date gives only its year's last digit. It's placed from eight years before the scan's year to one year after, so a pass that's ten years old looks new.
+- An issue date is believed even if the scan date alone would suggest another year. One that's blank or 0000 counts as absent.
+- A pass is undated if its issue date doesn't exist, or is more than two days after the scan date.
+- A pass is undated if any flight leaves an airport that has no offset. The last destination needs none.
+- A sweep lists uncertain and undated passes too, but skips scan dates more than two days before the issue date. It exits with 0 whether or not it lists any.
+- A sweep judges each scan date afresh, so a pass with no issue date can be listed for each year in the range.
+- A barcode has 1 to 9 flights. It's damaged if it's shorter than it says, as it may be once trailing spaces are trimmed. Its signature isn't checked.
+- Blank lines are skipped, but count in line numbers. Passengers' names and booking codes are never printed.
+- An offset is written like +05:30, from -12:00 to +14:00, and an airport may be listed only once.
+- Dates run from the year 0 to 9999, and a reading that leaves those years isn't plausible.
