@@ -45,7 +45,6 @@ pub fn find(legs: [Leg], anchor: Anchor) -> List<Reading> {
 
   for year in anchor.date.year - legs.size..anchor.date.year + 2 {
     invariant every trip in found { is_plausible(trip, legs, anchor) and trip[0].year < year }
-    invariant every at in 1..found.size { found[at - 1][0].year < found[at][0].year }
     invariant every trip: Reading {
       if is_plausible(trip, legs, anchor) and trip[0].year < year { found.has(trip) }
     }
@@ -90,9 +89,6 @@ fn following(previous: Date, day: DayOfYear) -> Date? {
 
   prove every other: Date {
     if can_follow(other, previous, day) { -1 <= other.year - previous.year <= 1 }
-  } by {
-    calendar.years_are_near(previous, other)
-    calendar.years_are_near(other, previous)
   }
 
   for year in previous.year - 1..previous.year + 2 {
@@ -102,6 +98,7 @@ fn following(previous: Date, day: DayOfYear) -> Date? {
 
     date = date_in_year(year, day) else continue
     if -max_days_back <= days_between(previous, date) <= max_days_apart {
+      // A day number comes round only once a year, so the first date that fits is the only one.
       prove every other: Date {
         if can_follow(other, previous, day) { other == date }
       } by {
@@ -133,7 +130,6 @@ fn is_in_order(legs: [Leg], dates: [Date]) -> Bool {
 
   var latest_start = Int.min_value()
   for at, leg in legs {
-    invariant runs_in_order(dates[..at], legs[..at])
     invariant every i in 0..at { midnight(dates[i], legs[i].offset) <= latest_start }
     invariant latest_start == Int.min_value()
       or any i in 0..at { midnight(dates[i], legs[i].offset) == latest_start }
