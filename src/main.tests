@@ -32,6 +32,29 @@ test "resolve dates each pass" with scenarios {
   })
 }
 
+test "resolve prints why a pass is undated" with scenarios {
+  with_samples(() => {
+    barcodes = [
+      barcode_of([("LHRJFK", 5)], "6357"),
+      barcode_of([("LHRJFK", 5)], "6366"),
+      barcode_of([("LHRSYD", 5), ("SYDAKL", 7)], "6356"),
+      barcode_of([("LHRJFK", 300)], "6356"),
+    ]
+    stdout = """
+      line,flights,visible,status,dates,reason
+      1,LHR-JFK,yes,undated,,issued after the scan date
+      2,LHR-JFK,yes,undated,,the issue date doesn't exist
+      3,LHR-SYD SYD-AKL,yes,undated,,no offset for SYD
+      4,LHR-JFK,yes,undated,,no plausible dates
+
+      """
+    expect run_command(
+      "resolve - --airports airports --scanned 2026-12-20",
+      input: barcodes.join("\n"),
+    ) == CommandResult { stdout }
+  })
+}
+
 test "the scan date is today unless it's given" with scenarios {
   with_samples(() => {
     today = time.date(Clock.now())
@@ -75,6 +98,26 @@ test "sweep lists the passes that the old function wrongly hides" with scenarios
       """
     expect run_command("sweep passes --airports airports --from 2026-12-01 --to 2027-01-31")
       == CommandResult { stdout }
+  })
+}
+
+test "sweep lists an undated pass for every reason but being issued later" with scenarios {
+  with_samples(() => {
+    barcodes = [
+      barcode_of([("LHRJFK", 5)], "6357"),
+      barcode_of([("LHRJFK", 5)], "6366"),
+      barcode_of([("SYDAKL", 5)], "6356"),
+      barcode_of([("LHRJFK", 300)], "6356"),
+    ]
+    stdout = """
+      line,flights,hidden_from,hidden_to,old_date,status,dates,reason
+      2,LHR-JFK,2026-12-19,2026-12-20,2026-01-05,undated,,the issue date doesn't exist
+      3,SYD-AKL,2026-12-20,2026-12-20,2026-01-05,undated,,no offset for SYD
+      4,LHR-JFK,2026-12-20,2026-12-20,2026-10-27,undated,,no plausible dates
+
+      """
+    command = "sweep - --airports airports --from 2026-12-19 --to 2026-12-20"
+    expect run_command(command, input: barcodes.join("\n")) == CommandResult { stdout }
   })
 }
 

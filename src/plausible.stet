@@ -25,10 +25,26 @@ pub spec fn with_offsets(flights: [Flight], offsets: Offsets) -> [Leg] {
 pub spec fn is_anchor(anchor: Anchor, issue_date: IssueDate?, scanned: Date) -> Bool {
   issued = issue_date else return anchor.event is :scan and anchor.date == scanned
   anchor.event is :issue
-    and anchor.date.year % 10 == issued.year_digit
-    and anchor.date.day_of_year() == issued.day
-    and scanned.year - 8 <= anchor.date.year <= scanned.year + 1
+    and is_issue_date(anchor.date, issued, scanned)
     and anchor.date.day_number() <= scanned.day_number() + 2
+}
+
+pub spec fn is_issue_date(date: Date, issued: IssueDate, scanned: Date) -> Bool {
+  date.year % 10 == issued.year_digit
+    and date.day_of_year() == issued.day
+    and scanned.year - 8 <= date.year <= scanned.year + 1
+}
+
+// The pass doesn't exist yet on the scan date, in any time zone.
+pub spec fn is_issued_later(issue_date: IssueDate?, scanned: Date) -> Bool {
+  issue_date is some(issued) and any date: Date {
+    is_issue_date(date, issued, scanned) and date.day_number() > scanned.day_number() + 2
+  }
+}
+
+// The barcode gives an issue date that isn't on the calendar, such as day 366 of 2026.
+pub spec fn is_impossible(issue_date: IssueDate?, scanned: Date) -> Bool {
+  issue_date is some(issued) and every date: Date { not is_issue_date(date, issued, scanned) }
 }
 
 pub spec fn is_plausible(dates: [Date], legs: [Leg], anchor: Anchor) -> Bool {

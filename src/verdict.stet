@@ -3,7 +3,9 @@ import time { Date, days_between }
 import ./airports { Offsets }
 import ./barcode { Airport, Flight, IssueDate, Pass }
 import ./calendar { date_in_year }
-import ./plausible { has_offsets, is_anchor, is_plausible, is_reading, with_offsets }
+import ./plausible {
+  has_offsets, is_anchor, is_impossible, is_issued_later, is_plausible, is_reading, with_offsets,
+}
 import ./readings { Anchor, Leg, Reading }
 
 pub type Verdict = current(Reading) | expired(Reading) | uncertain(List<Reading>) | undated(Reason)
@@ -44,6 +46,17 @@ pub fn resolve(pass: Pass, offsets: Offsets, scanned: Date) -> Verdict {
   claim if result is :current(dates) { days_between(dates[dates.size - 1], scanned) <= 2 }
   claim if result is :expired(dates) { days_between(dates[dates.size - 1], scanned) > 2 }
 
+  // With none, it gives the first of these reasons that's true, and otherwise :no_plausible_dates.
+  spec is_too_early = is_issued_later(pass.issued, scanned)
+  spec has_bad_issue_date = is_impossible(pass.issued, scanned)
+  claim (result is :undated(:issued_after_scan)) == is_too_early
+  claim (result is :undated(:no_such_issue_date)) == has_bad_issue_date
+  claim (result is :undated(:no_offset(_)))
+    == not (is_too_early or has_bad_issue_date or has_offsets(pass.flights, offsets))
+  claim if result is :undated(:no_offset(airport)) {
+    not offsets.has(airport) and any flight in pass.flights { flight.origin == airport }
+  }
+
   // The issue date comes first, since a sweep skips a pass that isn't issued, whatever else it
   // lacks.
   anchor = anchor_of(pass.issued, scanned) catch reason { return :undated(reason) }
@@ -54,6 +67,11 @@ pub fn resolve(pass: Pass, offsets: Offsets, scanned: Date) -> Verdict {
 fn legs_of(flights: [Flight], offsets: Offsets) -> List<Leg> {
   claim succeeds == has_offsets(flights, offsets)
   claim if succeeds { result == with_offsets(flights, offsets) }
+  claim if fails reason {
+    reason is :no_offset(airport)
+      and not offsets.has(airport)
+      and any flight in flights { flight.origin == airport }
+  }
 
   var legs = List<Leg>()
   for flight in flights {
@@ -68,6 +86,9 @@ fn anchor_of(issue_date: IssueDate?, scanned: Date) -> Anchor {
   claim every anchor: Anchor {
     is_anchor(anchor, issue_date, scanned) == (succeeds and result == anchor)
   }
+
+  claim (fails :issued_after_scan) == is_issued_later(issue_date, scanned)
+  claim (fails :no_such_issue_date) == is_impossible(issue_date, scanned)
 
   issued = issue_date else return Anchor { event: :scan, date: scanned }
 

@@ -37,6 +37,13 @@ test "a pass that can't be dated says why, and is visible" {
   expect resolve(pass, world, on("2027-02-01")) == :undated(:no_offset("JFK"))
 }
 
+test "a fault in the issue date is given before a missing offset" {
+  expect resolve(barcode.parse(barcode_of([("ZZZJFK", 5)], "7004")), world, on("2027-01-01"))
+    == :undated(:issued_after_scan)
+  expect resolve(barcode.parse(barcode_of([("ZZZJFK", 5)], "6366")), world, on("2027-01-01"))
+    == :undated(:no_such_issue_date)
+}
+
 type Wait = Int where 1 <= it <= 3 * 1440
 data Hop { offset: airports.Offset, minutes_later: Wait }
 type Trip = List<Hop> where 1 <= it.size <= 9
