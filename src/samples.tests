@@ -1,7 +1,12 @@
 // Helpers that the other tests share.
 import time { Date }
+import ./barcode { IssueDate }
 
 pub fn on(text: Str) -> Date { Date.read(text) else panic("that's a date") }
+
+pub fn issued_on(date: Date) -> IssueDate {
+  IssueDate { year_digit: date.year % 10, day: date.day_of_year() }
+}
 
 // Writes a barcode. A flight is its two airports and its day, as in ("LHRJFK", 5).
 pub fn barcode_of(flights: [(Str, Int)], issued: Str? = none) -> Text {

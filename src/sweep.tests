@@ -1,8 +1,9 @@
 // These tests call the real C function.
+import ./barcode { Flight }
 import ./calendar { DayOfYear }
-import ./samples { barcode_of, on }
+import ./samples { barcode_of, issued_on, on }
 
-const world: Offsets = Map.of_pairs([("LHR", 0), ("DXB", 240)])
+const world: Offsets = Map.of_pairs([("LHR", 0), ("DXB", 240), ("AKL", 780), ("HNL", -600)])
 
 fn swept(text: Str, from: Str, to: Str) -> List<Span> {
   wrongly_hidden(barcode.parse(text), world, on(from), on(to))
@@ -55,4 +56,97 @@ test "matches a simple model on every day of a year" (year: Year, day: CommonDay
 
   spans = swept(barcode_of([("LHRJFK", day)]), "{year}-01-01", "{year}-12-31")
   expect spans.flat_map(span => span.from.through(span.to)) == expected
+}
+
+// Judges each scan date by itself, with no C. The new version's verdict is proved, so it's reused.
+fn model(pass: Pass, from: Date, to: Date) -> List<(Date, Mistake)> {
+  last_day = pass.flights[pass.flights.size - 1].day
+  from.through(to).filter_map(scanned => {
+    if scanned.day_of_year() <= last_day + 2 or is_before_issue(pass, scanned) { return none }
+    correction = verdict.resolve(pass, world, scanned)
+    if correction is :expired(_) { return none }
+    (
+      scanned,
+      Mistake { old_date: try scanned.plus_days(last_day - scanned.day_of_year()), correction },
+    )
+  })
+}
+
+// Looks for the issue date among the days from three days after the scan to the end of next year.
+fn is_before_issue(pass: Pass, scanned: Date) -> Bool {
+  issued = pass.issued else return false
+  [scanned.year, scanned.year + 1].any(year => {
+    date = Date.of(year, 1, 1)?.plus_days(issued.day - 1) else return false
+    date.year == year and year % 10 == issued.year_digit and time.days_between(scanned, date) > 2
+  })
+}
+
+fn expect_as_model(pass: Pass, from: Date, to: Date) {
+  spans = wrongly_hidden(pass, world, from, to)
+  expect spans.flat_map(span => span.from.through(span.to).map(scanned => (scanned, span.mistake)))
+    == model(pass, from, to)
+  expect spans.all(span => span.from <= span.to)
+  for at in 1..spans.size {
+    earlier = spans[at - 1]
+    expect earlier.mistake != spans[at].mistake or earlier.to.plus_days(1) != spans[at].from
+  }
+}
+
+test "matches the model around a leap year, for each kind of pass" {
+  flights: [(Str, Int)] = each(
+    [("LHRJFK", 5)],
+    [("LHRJFK", 60)],
+    [("LHRJFK", 363)],
+    [("LHRJFK", 366)],
+    [("LHRDXB", 366), ("DXBDEL", 1)],
+    [("LHRDXB", 350), ("DXBLHR", 40)],
+    [("LHRDXB", 20), ("DXBLHR", 90), ("LHRJFK", 200)],
+    [("AKLHNL", 1), ("HNLLAX", 365)],
+    [("LHRZZZ", 366), ("ZZZJFK", 3)],
+  )
+  issued = each("    ", "7340", "8001", "8366", "7366", "9002")
+  expect_as_model(barcode.parse(barcode_of(flights, issued)), on("2027-11-01"), on("2029-03-31"))
+}
+
+test "matches the model at the ends of the calendar" {
+  pass = barcode.parse(barcode_of([("LHRJFK", each(5, 200, 366))], each("    ", "0003", "9190")))
+  expect_as_model(pass, on("0000-01-01"), on("0001-01-31"))
+  expect_as_model(pass, on("9998-12-01"), on("9999-12-31"))
+}
+
+type Origin = lhr | dxb | akl | hnl | zzz
+data Onward { origin: Origin, days_later: DaysLater }
+type DaysLater = Int where -2 <= it <= 271
+type Connections = List<Onward> where it.size <= 8
+type DaysAway = Int where -400 <= it <= 400
+type DaysSwept = Int where 0 <= it <= 800
+
+fn shifted(date: Date, days: Int) -> Date { date.plus_days(days) else panic("it's near today") }
+
+// Random day numbers seldom have a reading, so this begins with dates.
+test "matches the model for any trip, issue date and range" (
+  year: Year,
+  day: DayOfYear,
+  connections: Connections,
+  issued_after: DaysAway?,
+  swept_after: DaysAway,
+  days_swept: DaysSwept,
+) {
+  first = shifted(on("{year}-01-01"), day - 1)
+  var date = first
+  var flights: List<Flight> = [
+    Flight { origin: "LHR", destination: "JFK", day: first.day_of_year() },
+  ]
+  for onward in connections {
+    date = shifted(date, onward.days_later)
+    flights.push(Flight {
+      origin: onward.origin.name.upper_ascii(),
+      destination: "JFK",
+      day: date.day_of_year(),
+    })
+  }
+
+  issued = issued_after.map(days => issued_on(shifted(first, days)))
+  from = shifted(first, swept_after)
+  expect_as_model(Pass { flights, issued }, from, shifted(from, days_swept))
 }

@@ -1,4 +1,4 @@
-import ./samples { barcode_of, on }
+import ./samples { barcode_of, issued_on, on }
 
 const world: Offsets = Map.of_pairs([("LHR", 0), ("AKL", 780), ("HNL", -600)])
 
@@ -72,10 +72,7 @@ test "a real trip gets its true dates, from check-in until its last flight lands
     flights.push(Flight { origin, destination: "ZZZ", day: date.day_of_year() })
   }
 
-  issued = issuer.map(offset => {
-    date = local_date(check_in, offset)
-    IssueDate { year_digit: date.year % 10, day: date.day_of_year() }
-  })
+  issued = issuer.map(offset => issued_on(local_date(check_in, offset)))
 
   for scan in [check_in, departure, departure + 22h] {
     expect resolve(Pass { flights, issued }, offsets, local_date(scan, phone))
