@@ -1,10 +1,12 @@
-// The rules in NOTES.md, as claims about what `resolve` tells a traveler.
+// The rules in NOTES.md, as claims about what `resolve` and a sweep tell their users.
 import time { Date }
 import ./airports { Offsets }
 import ./barcode { Pass }
 import ./calendar { is_leap_year }
+import ./old_app { Guess }
 import ./plausible { is_reading, midnight, runs_in_order, with_offsets }
 import ./readings { Leg, Reading }
+import ./sweep { mistake_in }
 import ./verdict { resolve }
 
 pub proof fn day_366_needs_a_leap_year(
@@ -87,4 +89,47 @@ pub proof fn a_pass_with_no_reading_stays_visible(pass: Pass, offsets: Offsets, 
   require every dates: Reading { not is_reading(dates, pass, offsets, scanned) }
 
   claim resolve(pass, offsets, scanned).is_visible()
+}
+
+// A sweep lists every mistake, so it can't miss a traveler who may be left without their pass.
+pub proof fn hiding_a_flight_to_come_is_a_mistake(
+  pass: Pass,
+  offsets: Offsets,
+  scanned: Date,
+  dates: Reading,
+  guess: Guess,
+) {
+  require is_reading(dates, pass, offsets, scanned), guess.is_hidden
+  require any date in dates { date.day_number() >= scanned.day_number() }
+
+  claim if resolve(pass, offsets, scanned) returns _ {
+    mistake_in(guess, pass, offsets, scanned) is not none
+  }
+
+  a_flight_to_come_is_never_hidden(pass, offsets, scanned, dates)
+}
+
+// Nor does it blame the old function for hiding a trip that can only be over.
+pub proof fn hiding_a_used_pass_is_no_mistake(
+  pass: Pass,
+  offsets: Offsets,
+  scanned: Date,
+  dates: Reading,
+  guess: Guess,
+) {
+  require every other: Reading {
+    is_reading(other, pass, offsets, scanned) == (other == dates)
+  }
+
+  require every date in dates { date.day_number() < scanned.day_number() - 2 }
+
+  claim if resolve(pass, offsets, scanned) returns judged {
+    judged is :expired(_) and mistake_in(guess, pass, offsets, scanned) is none
+  }
+
+  spec outcome = resolve(pass, offsets, scanned)
+  prove is_reading(dates, pass, offsets, scanned)
+  prove outcome.offers(dates)
+  prove if outcome is :uncertain(found) { outcome.offers(found[0]) and outcome.offers(found[1]) }
+  prove outcome is not :uncertain(_)
 }
