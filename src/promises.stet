@@ -6,6 +6,7 @@ import ./calendar { is_leap_year }
 import ./old_app { Guess }
 import ./plausible { is_reading, midnight, runs_in_order, with_offsets }
 import ./readings { Leg, Reading }
+import ./report { resolve_row }
 import ./sweep { mistake_in }
 import ./verdict { resolve }
 
@@ -89,6 +90,23 @@ pub proof fn a_pass_with_no_reading_stays_visible(pass: Pass, offsets: Offsets, 
   require every dates: Reading { not is_reading(dates, pass, offsets, scanned) }
 
   claim resolve(pass, offsets, scanned).is_visible()
+}
+
+// A reader has only the row, whose third cell is `visible`.
+pub proof fn a_flight_to_come_is_printed_as_visible(
+  line_number: Int,
+  pass: Pass,
+  offsets: Offsets,
+  scanned: Date,
+  dates: Reading,
+) {
+  require is_reading(dates, pass, offsets, scanned)
+  require any date in dates { date.day_number() >= scanned.day_number() }
+
+  spec row = resolve_row(line_number, pass, resolve(pass, offsets, scanned))
+  claim row[..row.size - 1].parts(',')[2] == "yes"
+
+  a_flight_to_come_is_never_hidden(pass, offsets, scanned, dates)
 }
 
 // A sweep lists every mistake, so it can't miss a traveler who may be left without their pass.

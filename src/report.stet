@@ -1,12 +1,21 @@
 // Writes results as CSV. No cell can hold a comma or a quote, so none needs quoting.
 import ./barcode { Pass }
 import ./readings { Reading }
+import ./rows {
+  dates_cell, has_cells, reason_cell, resolve_cells, route_cell, spelled, status_cell, sweep_cells,
+}
 import ./sweep { Span }
 import ./verdict { Reason, Verdict }
 
 pub const resolve_header = "line,flights,visible,status,dates,reason\n"
 
 pub fn resolve_row(line_number: Int, pass: Pass, judged: Verdict) -> Text {
+  claim has_cells(result, resolve_cells(line_number, pass, judged)) by {
+    spec cells = resolve_cells(line_number, pass, judged)
+    prove result == cells.join(",") + "\n" by { unfold cells.join(",") 6 }
+    rows.resolve_cells_read_back(line_number, pass, judged)
+  }
+
   visible = if judged.is_visible() { "yes" } else { "no" }
   "{line_number},{route(pass)},{visible},{verdict_cells(judged)}\n"
 }
@@ -14,16 +23,26 @@ pub fn resolve_row(line_number: Int, pass: Pass, judged: Verdict) -> Text {
 pub const sweep_header = "line,flights,hidden_from,hidden_to,old_date,status,dates,reason\n"
 
 pub fn sweep_row(line_number: Int, pass: Pass, span: Span) -> Text {
+  claim has_cells(result, sweep_cells(line_number, pass, span)) by {
+    spec cells = sweep_cells(line_number, pass, span)
+    prove result == cells.join(",") + "\n" by { unfold cells.join(",") 8 }
+    rows.sweep_cells_read_back(line_number, pass, span)
+  }
+
   correction = verdict_cells(span.mistake.correction)
   "{line_number},{route(pass)},{span.from},{span.to},{span.mistake.old_date},{correction}\n"
 }
 
 fn route(pass: Pass) -> Text {
+  claim result == route_cell(pass)
+
   pass.flights.map(flight => "{flight.origin}-{flight.destination}").join(" ")
 }
 
 // The cells status, dates and reason.
 fn verdict_cells(judged: Verdict) -> Text {
+  claim result == status_cell(judged) + "," + dates_cell(judged) + "," + reason_cell(judged)
+
   match judged {
     :current(dates) => "current,{reading_text(dates)},"
     :expired(dates) => "expired,{reading_text(dates)},"
@@ -32,7 +51,11 @@ fn verdict_cells(judged: Verdict) -> Text {
   }
 }
 
-fn reading_text(dates: Reading) -> Text { dates.map(date => "{date}").join(" ") }
+fn reading_text(dates: Reading) -> Text {
+  claim result == spelled(dates)
+
+  dates.map(date => "{date}").join(" ")
+}
 
 fn reason_text(reason: Reason) -> Text {
   match reason {
