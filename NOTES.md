@@ -1,7 +1,7 @@
 # Notes
 
 ## Open questions
-- **What is plausible?** The spec doesn't say. I chose 270 days, about nine months, as the furthest that a trip lies from its scan or issue date, and a flight from the one before. It's generous because hiding a live pass is worse than showing a used one. But a pass with no issue date that's saved more than 270 days early is taken for the year before's, and may be hidden.
+- **What is plausible?** The spec doesn't say. I chose 270 days, about nine months, as the furthest that a trip lies from its scan or issue date, and a flight from the one before. It's generous because hiding a live pass is worse than showing a used one. But a pass with no issue date that's saved more than 270 days early is taken for the year before's, and may be hidden. So may any pass whose flight is 363 days or more after the one before or the issue date, since that can look like the same day or the two before.
 - **What is "wrongly hidden"?** A barcode doesn't hold its true dates, so the new version is the judge: a pass is wrongly hidden if the old function hides it and the new version shows it.
 - **What exactly does the app's function do?** Its source wasn't given, so legacy/ is written from the spec. I assumed that it goes by the last flight and keeps a pass for two days after it. The new version keeps those two days, so that a sweep shows only mistakes about the year.
 - **Do offsets change with the season?** I assumed one offset for each airport. Offsets only settle the order of flights, where an hour seldom matters.

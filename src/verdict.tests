@@ -52,7 +52,37 @@ type HoursEarly = Int where 0 <= it <= 366 * 24
 
 fn local_date(moment: Moment, offset: airports.Offset) -> Date { time.date(moment + 1m * offset) }
 
-// This starts from real instants, drops their years as an airline does, and expects them back.
+data RealTrip { pass: Pass, offsets: Offsets, true_dates: Reading, departures: List<Moment> }
+
+// This starts from real instants, and drops their years as an airline does. Each flight is its
+// origin's offset, and how long it leaves after the one before, or after the pass is issued.
+fn fly(
+  issued_at: Moment,
+  issuer: airports.Offset?,
+  hops: [(airports.Offset, Duration)],
+) -> RealTrip {
+  var departure = issued_at, departures = List<Moment>()
+  var flights = List<Flight>(), true_dates = List<Date>(), offsets: Offsets = Map()
+  for index, (offset, wait) in hops {
+    origin: Airport = "ABCDEFGHI"[index..index + 1].repeat(3)
+    offsets[origin] = offset
+    departure += wait
+    departures.push(departure)
+    date = local_date(departure, offset)
+    true_dates.push(date)
+    flights.push(Flight { origin, destination: "ZZZ", day: date.day_of_year() })
+  }
+
+  issued = issuer.map(offset => issued_on(local_date(issued_at, offset)))
+  RealTrip { pass: Pass { flights, issued }, offsets, true_dates, departures }
+}
+
+fn RealTrip.last_departure(self) -> Moment { @departures[@departures.size - 1] }
+
+fn RealTrip.scan(self, moment: Moment, phone: airports.Offset) -> Verdict {
+  resolve(@pass, @offsets, local_date(moment, phone))
+}
+
 test "a real trip gets its true dates, from check-in until its last flight lands" (
   year: NewYear,
   hours_early: HoursEarly,
@@ -61,21 +91,57 @@ test "a real trip gets its true dates, from check-in until its last flight lands
   phone: airports.Offset,
 ) {
   check_in = on("{year}-01-01").start_of_day() - 1h * hours_early
-  var departure = check_in, flights = List<Flight>(), true_dates = List<Date>()
-  var offsets: Offsets = Map()
-  for index, hop in trip {
-    origin: Airport = "ABCDEFGHI"[index..index + 1].repeat(3)
-    offsets[origin] = hop.offset
-    departure += 1m * hop.minutes_later
-    date = local_date(departure, hop.offset)
-    true_dates.push(date)
-    flights.push(Flight { origin, destination: "ZZZ", day: date.day_of_year() })
+  real = fly(check_in, issuer, trip.map(hop => (hop.offset, 1m * hop.minutes_later)))
+  for scan in [check_in, real.last_departure(), real.last_departure() + 22h] {
+    expect real.scan(scan, phone) == :current(real.true_dates)
   }
+}
 
-  issued = issuer.map(offset => issued_on(local_date(check_in, offset)))
-
-  for scan in [check_in, departure, departure + 22h] {
-    expect resolve(Pass { flights, issued }, offsets, local_date(scan, phone))
-      == :current(true_dates)
+test "a January trip that's saved weeks early, with a return weeks later, is current throughout" {
+  saved = on("{each(2026, 2027, 2028, 2099)}-{each("11-25", "12-10", "12-31")}").start_of_day()
+  hops: [(airports.Offset, Duration)] = [
+    (780, 24h * 42),
+    (-600, 10h),
+    (-480, 24h * each(7, 21, 49)),
+  ]
+  real = fly(saved, each(none, 780), hops)
+  for day in time.date(saved).through(time.date(real.last_departure())) {
+    expect real.scan(day.start_of_day(), 0) == :current(real.true_dates)
   }
+}
+
+// The dates can differ by two more days than the instants do, which makes 270.
+type Days = Int where 0 <= it < 268
+type Minutes = Int where 0 <= it <= 1440
+data Stay { offset: airports.Offset, days: Days, minutes: Minutes }
+type LongTrip = List<Stay> where 1 <= it.size <= 9
+
+test "a real trip with months before each flight is visible, and offered its true dates" (
+  year: NewYear,
+  hours_early: HoursEarly,
+  trip: LongTrip,
+  issuer: airports.Offset?,
+  phone: airports.Offset,
+) {
+  saved = on("{year}-01-01").start_of_day() - 1h * hours_early
+  real = fly(saved, issuer, trip.map(stay => (stay.offset, 24h * stay.days + 1m * stay.minutes)))
+
+  // A trip that ends this soon can't be taken for last year's.
+  is_certain = real.last_departure() - saved <= 24h * if issuer is none { 92 } else { 360 }
+  for scan in [saved, real.last_departure() + 22h] + real.departures {
+    judged = real.scan(scan, phone)
+    expect judged == :current(real.true_dates)
+      or not is_certain and judged is :uncertain(found) and found.has(real.true_dates)
+  }
+}
+
+// NOTES.md has these limits as an open question.
+test "a trip that's further apart than 270 days can be hidden too soon" {
+  saved = on("2027-01-01").start_of_day()
+  early = fly(saved, none, [(0, 24h * 271)])
+  expect early.scan(saved, 0) == :expired([on("2026-09-29")])
+
+  year_away = fly(saved, 0, [(0, 24h), (-300, 24h * 365 + 12h)])
+  expect year_away.scan(year_away.last_departure(), 0)
+    == :expired([on("2027-01-02"), on("2027-01-02")])
 }
