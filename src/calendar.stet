@@ -28,3 +28,7 @@ pub proof fn day_recurs_yearly(date: Date, other: Date) {
     (other.day_number() - date.day_number()).abs() >= 365
   }
 }
+
+pub proof fn eight_years_at_most(date: Date, other: Date) {
+  claim if other.day_number() - date.day_number() <= 7 * 365 { other.year <= date.year + 8 }
+}
