@@ -1,7 +1,15 @@
+import ./samples { offset_text }
+
 test "offsets are read in minutes, to both ends of their range" {
   offsets = parse("airport,name,offset\nKTM,Kathmandu,+05:45\nYYT,St John's, -03:30\n")
   expect offsets.keys() == ["KTM", "YYT"] and offsets.values() == [345, -210]
   expect parse_offset("+14:00") == 840 and parse_offset("-12:00") == -720
+}
+
+test "every offset is read back" {
+  for minutes in -720..=840 {
+    expect parse("airport,offset\nLHR,{offset_text(minutes)}\n").get("LHR") == minutes
+  }
 }
 
 test "an offset in another form, or that no clock has, is refused" {

@@ -30,6 +30,8 @@ pub table Problem | message: LogLine {
 }
 
 pub fn parse(barcode: [u8]) -> Pass {
+  claim never panics
+
   var fields = cursor.new(barcode)
   if next(edit fields, 1) != "M".bytes { fail Problem.not_a_pass }
   count = next(edit fields, 1).parse_digits(10) else fail Problem.not_a_pass

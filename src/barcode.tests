@@ -55,6 +55,23 @@ test "what's written is read back" (days: Days, issued: IssueDate) {
   expect pass.flights.map(flight => flight.day) == days and pass.issued == issued
 }
 
+type Flights = List<(Route, DayOfYear)> where 1 <= it.size <= 9
+data Route { origin: [Letter; 3], destination: [Letter; 3] }
+type Letter = u8 where 'A' <= it <= 'Z'
+
+fn code(letters: [Letter]) -> Airport { letters.map(letter => "{Char(letter)}").join("") }
+
+test "each flight keeps its own airports and day" (written: Flights, issued: IssueDate?) {
+  flights = written.map(((route, day)) => Flight {
+    origin: code(route.origin),
+    destination: code(route.destination),
+    day,
+  })
+
+  pass = Pass { flights, issued }
+  expect parse(samples.barcode_for(pass)) == pass
+}
+
 test "a changed byte is read or refused, with no panic" (position: u8, byte: u8) {
   var damaged = copy full.bytes
   damaged[Int(position) % damaged.size] = byte

@@ -1,6 +1,7 @@
 // These tests run the real main on a simulated machine.
 import server/scenarios { CommandResult, run_command, write_file }
-import ./samples { barcode_of }
+import ./barcode { Flight }
+import ./samples { barcode_for, barcode_of, issued_on, offset_text, on }
 
 const sample_passes: [u8] = embed "../samples/passes.txt"
 const sample_airports: [u8] = embed "../samples/airports.csv"
@@ -80,6 +81,10 @@ test "a bad file or date stops the command before it prints" with scenarios {
     write_file("twice", "airport,offset\nLHR,+00:00\nLHR,+01:00\n")
     expect run_command("resolve passes --airports twice")
       == CommandResult { exit_code: 2, stderr: "passdate: twice: \"LHR\" is listed twice\n" }
+    write_file("unsigned", "airport,offset\nDEL,05:30\n")
+    message = "the offset for DEL must be written like +05:30, from -12:00 to +14:00"
+    expect run_command("sweep passes --airports unsigned --from 2027-01-01 --to 2027-01-01")
+      == CommandResult { exit_code: 2, stderr: "passdate: unsigned: {message}\n" }
     expect run_command("resolve lost --airports airports")
       == CommandResult { exit_code: 2, stderr: "passdate: \"lost\": no such file or folder\n" }
     expect run_command("resolve passes --airports airports --scanned 2027-02-29").exit_code == 2
@@ -126,4 +131,72 @@ test "a sweep can't run backward" with scenarios {
     refusal = run_command("sweep passes --airports airports --from 2027-01-02 --to 2027-01-01")
     expect refusal.exit_code == 2 and refusal.stderr.contains("--from is after --to")
   })
+}
+
+type Origin = lhr | akl | hnl
+type DaysLater = Int where -2 <= it <= 300
+type Hops = List<(Origin, DaysLater)> where 1 <= it.size <= 4
+type Line = blank | damaged | trip(Hops, issued_before: DaysLater?)
+type Lines = List<Line> where it.size <= 6
+
+// The rows are proved, so this is about what isn't: that each line and option reaches them.
+test "both commands print the rows of each pass, in order and under its line number" (
+  lines: Lines,
+  lhr: airports.Offset,
+  akl: airports.Offset,
+  days_early: DaysLater,
+  days_swept: DaysLater,
+) with scenarios {
+  offsets: Offsets = Map.of_pairs([("LHR", lhr), ("AKL", akl)])
+  from = day_after(-days_early)
+  to = day_after(days_swept + 2 - days_early)
+  var input = ""
+  var stderr = ""
+  var resolved: Text = report.resolve_header
+  var swept: Text = report.sweep_header
+  for index, line in lines {
+    match line {
+      :blank => input.add("\n")
+      :damaged => {
+        input.add("M1DOE\n")
+        stderr.add("passdate: line {index + 1}: the barcode is cut short\n")
+      }
+      :trip(hops, issued_before) => {
+        pass = pass_for(hops, issued_before)
+        input.add("{barcode_for(pass)}\n")
+        resolved.add(report.resolve_row(index + 1, pass, verdict.resolve(pass, offsets, from)))
+        for span in sweep.wrongly_hidden(pass, offsets, from, to) {
+          swept.add(report.sweep_row(index + 1, pass, span))
+        }
+      }
+    }
+  }
+
+  exit_code: u8 = if lines.has(:damaged) { 1 } else { 0 }
+  scenarios.run(main, autostart: false, () => {
+    write_file("airports", "airport,offset\nLHR,{offset_text(lhr)}\nAKL,{offset_text(akl)}\n")
+    expect run_command("resolve - --airports airports --scanned {from}", input: input)
+      == CommandResult { exit_code, stdout: resolved, stderr }
+    expect run_command("sweep - --airports airports --from {from} --to {to}", input: input)
+      == CommandResult { exit_code, stdout: swept, stderr }
+  })
+}
+
+// Counts from shortly before the end of a leap year.
+fn day_after(days: Int) -> Date {
+  on("2028-12-29").plus_days(days) else panic("it's near today")
+}
+
+fn pass_for(hops: Hops, issued_before: DaysLater?) -> Pass {
+  var days = 0, flights = List<Flight>()
+  for (origin, days_later) in hops {
+    days += days_later
+    flights.push(Flight {
+      origin: origin.name.upper_ascii(),
+      destination: "JFK",
+      day: day_after(days).day_of_year(),
+    })
+  }
+
+  Pass { flights, issued: issued_before.map(before => issued_on(day_after(-before))) }
 }

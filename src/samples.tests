@@ -1,6 +1,6 @@
 // Helpers that the other tests share.
 import time { Date }
-import ./barcode { IssueDate }
+import ./barcode { IssueDate, Pass }
 
 pub fn on(text: Str) -> Date { Date.read(text) else panic("that's a date") }
 
@@ -17,4 +17,15 @@ pub fn barcode_of(flights: [(Str, Int)], issued: Str? = none) -> Text {
   }
 
   text
+}
+
+pub fn barcode_for(pass: Pass) -> Text {
+  routes = pass.flights.map(flight => "{flight.origin}{flight.destination}")
+  flights = List.filled_by(routes.size, at => (routes[at][..], Int(pass.flights[at].day)))
+  issued = pass.issued else return barcode_of(flights)
+  barcode_of(flights, "{issued.year_digit}{issued.day.zero_pad(3)}")
+}
+
+pub fn offset_text(minutes: Int) -> Text {
+  "{if minutes < 0 { "-" } else { "+" }}{(minutes.abs() / 60).zero_pad(2)}:{(minutes.abs() % 60).zero_pad(2)}"
 }
