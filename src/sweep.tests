@@ -1,4 +1,4 @@
-// These tests call the real C function.
+// These tests call the real C function, unless they set its answers.
 import ./barcode { Flight }
 import ./calendar { DayOfYear }
 import ./samples { barcode_of, issued_on, on }
@@ -40,6 +40,16 @@ test "a pass that the old function gets right isn't listed" {
 test "a span ends where the verdict changes" {
   expect ranges(swept(barcode_of([("LHRJFK", 5)]), "2026-01-01", "2026-12-31"))
     == "2026-04-10..2026-10-02 2026-10-03..2026-12-31"
+}
+
+test "a span doesn't reach over a day on which the old function shows the pass" {
+  flight = on("2026-01-05").start_of_day()
+  for is_hidden in [true, true, false, true] {
+    OldApp.guess.answer_next(Guess { flight, is_hidden })
+  }
+
+  expect ranges(swept(barcode_of([("LHRJFK", 5)]), "2026-12-01", "2026-12-04"))
+    == "2026-12-01..2026-12-02 2026-12-04..2026-12-04"
 }
 
 type Year = Int where 2026 <= it <= 2029
