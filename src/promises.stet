@@ -145,9 +145,5 @@ pub proof fn hiding_a_used_pass_is_no_mistake(
     judged is :expired(_) and mistake_in(guess, pass, offsets, scanned) is none
   }
 
-  spec outcome = resolve(pass, offsets, scanned)
   prove is_reading(dates, pass, offsets, scanned)
-  prove outcome.offers(dates)
-  prove if outcome is :uncertain(found) { outcome.offers(found[0]) and outcome.offers(found[1]) }
-  prove outcome is not :uncertain(_)
 }

@@ -102,6 +102,7 @@ fn following(previous: Date, day: DayOfYear) -> Date? {
       prove every other: Date {
         if can_follow(other, previous, day) { other == date }
       } by {
+        // Any other would be at least 365 days from this one.
         calendar.day_recurs_yearly(date, other)
       }
 

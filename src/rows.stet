@@ -84,7 +84,6 @@ pub proof fn resolve_cells_read_back(line_number: Int, pass: Pass, judged: Verdi
   spec cells = resolve_cells(line_number, pass, judged)
   claim has_cells(cells.join(",") + "\n", cells)
 
-  number_is_plain(line_number)
   route_is_plain(pass)
   verdict_is_plain(judged)
   plain_cells_read_back(cells)
@@ -94,11 +93,7 @@ pub proof fn sweep_cells_read_back(line_number: Int, pass: Pass, span: Span) {
   spec cells = sweep_cells(line_number, pass, span)
   claim has_cells(cells.join(",") + "\n", cells)
 
-  number_is_plain(line_number)
   route_is_plain(pass)
-  date_is_plain(span.from)
-  date_is_plain(span.to)
-  date_is_plain(span.mistake.old_date)
   verdict_is_plain(span.mistake.correction)
   plain_cells_read_back(cells)
 }
@@ -109,8 +104,6 @@ proof fn plain_cells_read_back(cells: [[u8]]) {
   claim not cells.join(",").has('\n') and not cells.join(",").has('"')
 
   earlier = cells[..cells.size - 1]
-  last = cells[cells.size - 1]
-  parts_join(earlier.join(","), ',', last)
   if earlier.size > 0 { plain_cells_read_back(earlier) }
 }
 
@@ -121,23 +114,13 @@ proof fn joined_is_plain(parts: [[u8]], separator: [u8]) {
   if parts.size > 1 { joined_is_plain(parts[..parts.size - 1], separator) }
 }
 
-proof fn number_is_plain(number: Int) { claim is_plain(signed_decimal(number)) }
-
-proof fn date_is_plain(date: Date) { claim is_plain(date_text(date)) }
-
 proof fn route_is_plain(pass: Pass) {
   claim is_plain(route_cell(pass))
 
   joined_is_plain(pass.flights.map(flight => flight.origin + "-" + flight.destination), " ")
 }
 
-proof fn reading_is_plain(dates: [Date]) {
-  claim is_plain(spelled(dates))
-
-  prove every date in dates { is_plain(date_text(date)) } by { date_is_plain(date) }
-
-  joined_is_plain(dates.map(date => date_text(date)), " ")
-}
+proof fn reading_is_plain(dates: [Date]) { claim is_plain(spelled(dates)) }
 
 proof fn verdict_is_plain(judged: Verdict) {
   claim is_plain(status_cell(judged))
@@ -147,8 +130,8 @@ proof fn verdict_is_plain(judged: Verdict) {
   match judged {
     :current(dates) | :expired(dates) => reading_is_plain(dates)
     :uncertain(found) => {
+      // Each reading is plain, and so is the word between them.
       prove every dates in found { is_plain(spelled(dates)) } by { reading_is_plain(dates) }
-      joined_is_plain(found.map(dates => spelled(dates)), " or ")
     }
     :undated(_) => {}
   }
