@@ -12,12 +12,13 @@
 3. If my pass has two plausible readings, it stays visible and is marked uncertain.
 4. My pass is hidden only if it has just one plausible reading, and that trip is over. A pass that can't be dated stays visible.
 5. A sweep lists every scan date on which the old function would wrongly hide my pass, and no other.
+6. A printed row says just what was decided about my pass, and an undated one gives a true reason.
 
 ## Other rules
 - An issue date gives only its year's last digit. It's placed from eight years before the scan's year to one year after, so a pass that's ten years old looks new.
 - An issue date is believed even if the scan date alone would suggest another year. One that's blank or 0000 counts as absent.
 - A pass is undated if its issue date doesn't exist, or is more than two days after the scan date.
-- A pass is undated if any flight leaves an airport that has no offset. The last destination needs none.
+- A pass is undated if any flight leaves an airport that has no offset. The last destination needs none. If its issue date is at fault too, that's the reason given.
 - A sweep lists uncertain and undated passes too, but skips scan dates more than two days before the issue date. It exits with 0 whether or not it lists any.
 - A sweep judges each scan date afresh, so a pass with no issue date can be listed for each year in the range.
 - A barcode has 1 to 9 flights. It's damaged if it's shorter than it says, as it may be once trailing spaces are trimmed. Its signature isn't checked.
