@@ -76,6 +76,19 @@ test "a damaged barcode is reported, and the rest are still read" with scenarios
   })
 }
 
+test "a pass that shares a line with a signed one isn't silently dropped" with scenarios {
+  with_samples(() => {
+    // A scanner may end each barcode with a lone CR, and files may be joined with no line break.
+    input =
+      barcode_of([("LHRJFK", 5)]) + "^108GIWVC5EH" + each("\r", "") + barcode_of([("JFKLHR", 20)])
+    expect run_command("resolve - --airports airports", input: input) == CommandResult {
+      exit_code: 1,
+      stdout: report.resolve_header,
+      stderr: "passdate: line 1: the line holds more than one barcode\n",
+    }
+  })
+}
+
 test "a bad file or date stops the command before it prints" with scenarios {
   with_samples(() => {
     write_file("twice", "airport,offset\nLHR,+00:00\nLHR,+01:00\n")
