@@ -61,15 +61,42 @@ type Letter = u8 where 'A' <= it <= 'Z'
 
 fn code(letters: [Letter]) -> Airport { letters.map(letter => "{Char(letter)}").join("") }
 
-test "each flight keeps its own airports and day" (written: Flights, issued: IssueDate?) {
+fn pass_of(written: Flights, issued: IssueDate?) -> Pass {
   flights = written.map(((route, day)) => Flight {
     origin: code(route.origin),
     destination: code(route.destination),
     day,
   })
 
-  pass = Pass { flights, issued }
+  Pass { flights, issued }
+}
+
+test "each flight keeps its own airports and day" (written: Flights, issued: IssueDate?) {
+  pass = pass_of(written, issued)
   expect parse(samples.barcode_for(pass)) == pass
+}
+
+// The size needn't be the content's, since a signature may be miscounted or cut short.
+data Signature { is_early_version: Bool, size: u8, content: List<u8> }
+data Drawn { flights: Flights, issued: IssueDate?, signature: Signature? }
+
+fn Drawn.pass(self) -> Pass { pass_of(@flights, @issued) }
+
+fn Drawn.barcode(self) -> List<u8> {
+  unsigned = samples.barcode_for(@pass())
+  signature = @signature else return unsigned.into_bytes()
+  mark = if signature.is_early_version { ">" } else { "^" }
+  concat([unsigned, "{mark}1{signature.size.hex(2)}", signature.content])
+}
+
+test "a barcode is read alone, and refused with another after it, however they're signed" (
+  first: Drawn,
+  between: List<u8>,
+  second: Drawn,
+  after: List<u8>,
+) {
+  expect parse(first.barcode()) == first.pass()
+  expect parse(concat([first.barcode(), between, second.barcode(), after])) fails _
 }
 
 test "a changed byte is read or refused, with no panic" (position: u8, byte: u8) {
