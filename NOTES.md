@@ -22,6 +22,7 @@
 - A sweep lists uncertain and undated passes too, but skips scan dates more than two days before the issue date. It exits with 0 whether or not it lists any.
 - A sweep judges each scan date afresh, so a pass with no issue date can be listed for each year in the range.
 - A barcode has 1 to 9 flights. It's damaged if it's shorter than it says, as it may be once trailing spaces are trimmed. Its signature isn't checked.
+- A line ends in LF or CR LF. One that holds a second whole barcode is reported as damaged, and none of its passes gets a row.
 - Blank lines are skipped, but count in line numbers. Passengers' names and booking codes are never printed.
 - An offset is written like +05:30, from -12:00 to +14:00, and an airport may be listed only once.
 - Dates run from the year 0 to 9999, and a reading that leaves those years isn't plausible.

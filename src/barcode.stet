@@ -27,12 +27,33 @@ pub table Problem | message: LogLine {
   bad_version     | "the first flight's extra section doesn't begin with >"
   bad_issue_date  | "the issue date isn't a digit and a day from 001 to 366"
   trailing_text   | "what follows the last flight isn't a signature"
+  second_barcode  | "the line holds more than one barcode"
 }
 
 pub fn parse(barcode: [u8]) -> Pass {
   claim never panics
 
   var fields = cursor.new(barcode)
+  pass = next_pass(edit fields)
+
+  // A signature may be miscounted or cut short, so its size can't say where another barcode begins.
+  for at in 0..fields.rest.size {
+    if begins_with_pass(fields.rest[at..]) { fail Problem.second_barcode }
+  }
+
+  // A signature begins with ^, or with > in early versions. Anything else could be a lost flight.
+  if fields.rest.trim() is not [] | ['^', ..] | ['>', ..] { fail Problem.trailing_text }
+  pass
+}
+
+fn begins_with_pass(text: [u8]) -> Bool {
+  var fields = cursor.new(text)
+  _ = next_pass(edit fields) catch _ { return false }
+  true
+}
+
+// Reads up to the signature.
+fn next_pass(edit fields: Cursor) -> Pass {
   if next(edit fields, 1) != "M".bytes { fail Problem.not_a_pass }
   count = next(edit fields, 1).parse_digits(10) else fail Problem.not_a_pass
   if count == 0 { fail Problem.not_a_pass }
@@ -45,8 +66,6 @@ pub fn parse(barcode: [u8]) -> Pass {
     _ = next_section(edit fields)
   }
 
-  // A signature begins with ^, or with > in early versions. Anything else could be a lost flight.
-  if fields.rest.trim() is not [] | ['^', ..] | ['>', ..] { fail Problem.trailing_text }
   Pass { flights, issued }
 }
 
