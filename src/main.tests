@@ -104,6 +104,14 @@ test "a bad file or date stops the command before it prints" with scenarios {
   })
 }
 
+test "swapping the two files doesn't print a passenger's name or booking code" with scenarios {
+  with_samples(() => {
+    stderr = "passdate: passes: \"airport: there's no column with this name, on line 1\"\n"
+    expect run_command("resolve airports --airports passes")
+      == CommandResult { exit_code: 2, stderr }
+  })
+}
+
 test "sweep lists the passes that the old function wrongly hides" with scenarios {
   with_samples(() => {
     stdout = """
