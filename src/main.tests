@@ -221,3 +221,45 @@ fn pass_for(hops: Hops, issued_before: DaysLater?) -> Pass {
 
   Pass { flights, issued: issued_before.map(before => issued_on(day_after(-before))) }
 }
+
+type Letter = u8 where 'A' <= it <= 'Z'
+data Traveler { name: [Letter; 8], booking_code: [Letter; 6] }
+type Damage = intact | cut_at(u8) | changed(at: u8, to: Ascii)
+type Ascii = u8 where it < 128
+type Barcodes = List<(Hops, Damage)> where 1 <= it.size <= 3
+
+fn passes_file(barcodes: Barcodes, traveler: Traveler) -> List<u8> {
+  var file = List<u8>()
+  for (hops, damage) in barcodes {
+    var line = barcode_for(pass_for(hops, 1)).bytes
+      .replace("DOE/JANE", traveler.name)
+      .replace("ABC123", traveler.booking_code)
+    match damage {
+      :intact => {}
+      :cut_at(at) => line.truncate(Int(at) % line.size)
+      :changed(at, to) => line[Int(at) % line.size] = to
+    }
+
+    file.extend(line)
+    file.push('\n')
+  }
+
+  file
+}
+
+test "nothing that's printed depends on who's flying, wherever the passes are given" (
+  barcodes: Barcodes,
+  one: Traveler,
+  other: Traveler,
+) with scenarios {
+  with_samples(() => {
+    for command in ["resolve --scanned 2028-12-29", "sweep --from 2028-12-29 --to 2028-12-31"] {
+      for files in ["passes --airports airports", "airports --airports passes"] {
+        write_file("passes", passes_file(barcodes, one))
+        printed = run_command("{command} {files}")
+        write_file("passes", passes_file(barcodes, other))
+        expect run_command("{command} {files}") == printed
+      }
+    }
+  })
+}
