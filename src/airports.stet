@@ -25,12 +25,19 @@ pub Problem is Shown {
 // Reads CSV that has the columns airport and offset. Any others are ignored.
 pub fn parse(text: Str) -> Offsets {
   var offsets: Offsets = Map()
-  for row in csv.decode<Row>(text, ',', csv.RecordOptions { trim_cells: true }) {
+  for row in read_rows(text) {
     if offsets.has(row.airport) { fail Problem.repeated(row.airport) }
     offsets[row.airport] = parse_offset(row.offset) else fail Problem.bad_offset(row.airport)
   }
 
   offsets
+}
+
+fn read_rows(text: Str) -> List<Row> {
+  csv.decode<Row>(text, ',', csv.RecordOptions { trim_cells: true }) catch csv.RecordError(e) {
+    // The hint quotes the file, which may be the passes by mistake, and so hold names.
+    fail csv.RecordError { ..e, hint: "" }
+  }
 }
 
 fn parse_offset(field: [u8]) -> Offset? {
