@@ -89,6 +89,20 @@ test "a pass that shares a line with a signed one isn't silently dropped" with s
   })
 }
 
+test "a pass that fills another's cut-short section isn't silently dropped" with scenarios {
+  with_samples(() => {
+    input = "M1DOE/JANE            EABC123 LHRJFKXY 0123 005Y012A0034 148>6070WW6353\r"
+      + "M1ROE/RICHARD         EDEF456 JFKLHRXY 0124 020Y012A0034 100\n"
+      + "M1DOE/JANE            EABC123 LHRJFKXY 0123 005Y012A0034 100\n"
+    expect run_command("resolve - --airports airports --scanned 2026-12-20", input: input)
+      == CommandResult {
+        exit_code: 1,
+        stdout: "{report.resolve_header}2,LHR-JFK,yes,current,2027-01-05,\n",
+        stderr: "passdate: line 1: the line holds more than one barcode\n",
+      }
+  })
+}
+
 test "a bad file or date stops the command before it prints" with scenarios {
   with_samples(() => {
     write_file("twice", "airport,offset\nLHR,+00:00\nLHR,+01:00\n")
