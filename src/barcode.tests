@@ -99,6 +99,57 @@ test "a barcode is read alone, and refused with another after it, however they'r
   expect parse(concat([first.barcode(), between, second.barcode(), after])) fails _
 }
 
+// Writes a barcode with the given extra section for each flight.
+fn with_sections(flights: [Flight], sections: [List<u8>]) -> List<u8> {
+  var barcode = concat(["M{flights.size}DOE/JANE            E"])
+  for index, flight in flights {
+    barcode.extend("ABC123 {flight.origin}{flight.destination}XY 0123 {flight.day.zero_pad(3)}")
+    barcode.extend("Y012A0034 1{sections[index].size.hex(2)}")
+    barcode.extend(sections[index])
+  }
+
+  barcode
+}
+
+// Every section ends in blank fields. The count leaves room for an issue date.
+data Padded { flights: Flights, issued: IssueDate?, blanks: [Blanks; 9] }
+type Blanks = Int where 0 <= it <= 244
+
+fn Padded.pass(self) -> Pass { pass_of(@flights, @issued) }
+
+fn Padded.barcode(self) -> List<u8> {
+  date = if @issued is some(issued) {
+    "{issued.year_digit}{issued.day.zero_pad(3)}"
+  } else {
+    "    "
+  }
+
+  sections = List.filled_by(@flights.size, at => {
+    concat([if at == 0 { ">6070WW{date}" } else { "" }, " ".repeat(@blanks[at])])
+  })
+
+  with_sections(@pass().flights, sections)
+}
+
+type Separator = nothing | carriage_return | space
+
+test "a barcode is refused with another after it, wherever the first was cut off" (
+  first: Padded,
+  separator: Separator,
+  second: Drawn,
+) {
+  whole = first.barcode()
+  expect parse(whole) == first.pass()
+  between = match separator {
+    :nothing => ""
+    :carriage_return => "\r"
+    :space => " "
+  }
+
+  following = concat([between, second.barcode()])
+  for cut in 1..=whole.size { expect parse(concat([whole[..cut], following])) fails _ }
+}
+
 test "a changed byte is read or refused, with no panic" (position: u8, byte: u8) {
   var damaged = copy full.bytes
   damaged[Int(position) % damaged.size] = byte
