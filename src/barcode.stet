@@ -30,15 +30,23 @@ pub table Problem | message: LogLine {
   second_barcode  | "the line holds more than one barcode"
 }
 
-pub fn parse(barcode: [u8]) -> Pass {
+// M, the count of flights, the passenger's name and the kind of ticket.
+const header_size = 23
+
+// A pass, and the position in the text at which each of its flights begins.
+data Layout { pass: Pass, flight_starts: List<Size> }
+
+pub fn parse(line: [u8]) -> Pass {
   claim never panics
 
-  var fields = cursor.new(barcode)
-  pass = next_pass(edit fields)
+  var fields = cursor.new(line)
+  Layout { pass, flight_starts } = next_pass(edit fields)
 
-  // A signature may be miscounted or cut short, so its size can't say where another barcode begins.
-  for at in 0..fields.rest.size {
-    if begins_with_pass(fields.rest[at..]) { fail Problem.second_barcode }
+  // Any part may be miscounted or cut short, so no size can say where another barcode begins.
+  for at in 1..line.size {
+    if begins_with_pass(line[at..]) and not is_lookalike(line, at, flight_starts) {
+      fail Problem.second_barcode
+    }
   }
 
   // A signature begins with ^, or with > in early versions. Anything else could be a lost flight.
@@ -52,21 +60,32 @@ fn begins_with_pass(text: [u8]) -> Bool {
   true
 }
 
+// A field such as the frequent flyer number M1234 can fall where it turns the pass's own next
+// flight into a barcode. Only the slash in a passenger's name tells a real header from that.
+fn is_lookalike(line: [u8], at: Size, flight_starts: [Size]) -> Bool {
+  require at <= line.size
+
+  flight_starts.any(start => start == at + header_size)
+    and not line[at..].first_items(header_size).has('/')
+}
+
 // Reads up to the signature.
-fn next_pass(edit fields: Cursor) -> Pass {
+fn next_pass(edit fields: Cursor) -> Layout {
   if next(edit fields, 1) != "M".bytes { fail Problem.not_a_pass }
   count = next(edit fields, 1).parse_digits(10) else fail Problem.not_a_pass
   if count == 0 { fail Problem.not_a_pass }
   _ = next(edit fields, 21)  // passenger's name, kind of ticket
 
+  var flight_starts: List<Size> = [fields.position()]
   var flights: List<Flight> = [next_flight(edit fields)]
   issued = parse_issue_date(next_section(edit fields))
   for _ in 1..count {
+    flight_starts.push(fields.position())
     flights.push(next_flight(edit fields))
     _ = next_section(edit fields)
   }
 
-  Pass { flights, issued }
+  Layout { pass: Pass { flights, issued }, flight_starts }
 }
 
 fn next(edit fields: Cursor, size: Int) -> [u8] {

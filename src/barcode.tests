@@ -150,6 +150,29 @@ test "a barcode is refused with another after it, wherever the first was cut off
   for cut in 1..=whole.size { expect parse(concat([whole[..cut], following])) fails _ }
 }
 
+const there_and_back = [
+  Flight { origin: "LHR", destination: "JFK", day: 5 },
+  Flight { origin: "JFK", destination: "LHR", day: 20 },
+]
+
+test "a second barcode is noticed in any flight's section, whatever its name" {
+  second = barcode_of([("DELDXB", 9)]).replace("DOE/JANE", each("DOE/JANE", "SUKARNO "))
+  var sections: List<List<u8>> = [[], []]
+  sections[each(0, 1)] = concat([">600", second])
+  expect parse(with_sections(there_and_back, sections)) fails :second_barcode
+}
+
+test "a second barcode can't pass its flight off as the first one's" {
+  line = with_sections(there_and_back, [concat([">600M1ROE/RICHARD         E"]), []])
+  expect parse(line) fails :second_barcode
+}
+
+test "a frequent flyer number that begins like a barcode isn't one, wherever it falls" {
+  section = concat([">600M1234567890", " ".repeat(each(0..100))])
+  expect parse(with_sections(there_and_back, [section, section]))
+    == Pass { flights: there_and_back, issued: none }
+}
+
 test "a changed byte is read or refused, with no panic" (position: u8, byte: u8) {
   var damaged = copy full.bytes
   damaged[Int(position) % damaged.size] = byte
