@@ -24,8 +24,6 @@ pub table Problem | message: LogLine {
   bad_airport     | "an airport isn't three capital letters"
   bad_day         | "a flight's day isn't from 001 to 366"
   bad_size        | "a section's size isn't two hex digits"
-  bad_version     | "the first flight's extra section doesn't begin with >"
-  bad_issue_date  | "the issue date isn't a digit and a day from 001 to 366"
   trailing_text   | "what follows the last flight isn't a signature"
   second_barcode  | "the line holds more than one barcode"
 }
@@ -112,17 +110,14 @@ fn parse_airport(field: [u8]) -> Airport? { Airport.of(try field.utf8()) }
 
 fn parse_day(field: [u8]) -> DayOfYear? { DayOfYear.of(try field.parse_digits(10)) }
 
-// The first flight's section holds one about the whole pass, which may stop after any field.
+// The first flight's section holds one about the whole pass, which may stop after any field. An
+// issue date that can't be read counts as absent.
 fn parse_issue_date(section: [u8]) -> IssueDate? {
-  if section.trim().is_empty() { return none }
-  var fields = cursor.new(section)
-  if not next(edit fields, 2).starts_with(">") { fail Problem.bad_version }
-  if fields.is_at_end() { return none }
+  if section is not ['>', ..] { return none }
+  inner_size = try (try section.slice(2, 4)).parse_digits(16)  // It follows the version.
+  inner = try section.slice(4, 4 + inner_size)
 
   // It follows the kind of passenger, where they checked in and where the pass was issued.
-  field = try next_section(edit fields).slice(3, 7)
-  if field == "    ".bytes or field == "0000".bytes { return none }
-  year_digit = field[0].to_digit(10) else fail Problem.bad_issue_date
-  day = parse_day(field[1..]) else fail Problem.bad_issue_date
-  IssueDate { year_digit, day }
+  field = try inner.slice(3, 7)
+  IssueDate { year_digit: try field[0].to_digit(10), day: try parse_day(field[1..]) }
 }

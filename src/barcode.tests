@@ -38,8 +38,15 @@ test "each damaged field is named" {
   expect parse(good.replace(each("LHR", "JFK"), "L-R")) fails :bad_airport
   expect parse(good.replace("005", each("000", "367", "+05", "   "))) fails :bad_day
   expect parse(good.replace("0B", "0G")) fails :bad_size
-  expect parse(good.replace(">", "<")) fails :bad_version
-  expect parse(good.replace("6360", each("X360", "6367", "6000"))) fails :bad_issue_date
+}
+
+test "an issue date that can't be read counts as absent" {
+  good = barcode_of([("LHRJFK", 5)], "6360")
+  undated = parse(barcode_of([("LHRJFK", 5)]))
+  expect parse(good.replace("6360", each("X360", " 360", "6367", "6000", "6+60", "636 ")))
+    == undated
+  expect parse(good.replace(">607", each("<607", " 607", ">6ZZ", ">6 7", ">608", ">606")))
+    == undated
 }
 
 test "a flight that the count leaves out isn't dropped" {
@@ -148,6 +155,54 @@ test "a barcode is refused with another after it, wherever the first was cut off
 
   following = concat([between, second.barcode()])
   for cut in 1..=whole.size { expect parse(concat([whole[..cut], following])) fails _ }
+}
+
+// Each part that leads to the issue date is either sound or drawn.
+data OddSection { mark: u8?, version: u8, inner_size: InnerSize, date: DateField, rest: Short }
+type InnerSize = hex(Small) | other([u8; 2])
+type DateField = digits(Digit, day: UpTo999) | other([u8; 4])
+type Small = Int where 0 <= it <= 30
+type UpTo999 = Int where 0 <= it <= 999
+type Short = List<u8> where it.size <= 20  // too short to hold another barcode
+
+fn OddSection.text(self) -> List<u8> {
+  inner_size = match @inner_size {
+    :hex(size) => concat([size.hex(2)])
+    :other(bytes) => concat([bytes])
+  }
+
+  date = match @date {
+    :digits(digit, day) => concat(["{digit}{day.zero_pad(3)}"])
+    :other(bytes) => concat([bytes])
+  }
+
+  concat([[@mark else '>', @version], inner_size, "0WW", date, @rest])
+}
+
+// The rule for an issue date, worked out from the characters.
+fn model_issue_date(section: [u8]) -> IssueDate? {
+  if section.size < 11 or section[0] != '>' { return none }
+  inner_size = 16 * Int(try section[2].to_digit(16)) + Int(try section[3].to_digit(16))
+  if inner_size < 7 or inner_size > section.size - 4 { return none }
+  if not section[7..11].all(byte => byte.is_digit()) { return none }
+  digits = section[7..11].map(byte => Int(byte) - Int('0'))
+  day = 100 * digits[1] + 10 * digits[2] + digits[3]
+  if 1 <= day <= 366 { IssueDate { year_digit: digits[0], day } } else { none }
+}
+
+test "whatever the sections hold, the flights are read, with any issue date that can be" (
+  written: Flights,
+  odd: OddSection,
+  later: Short,
+) {
+  flights = pass_of(written, none).flights
+  whole = odd.text()
+  for size in 0..=whole.size {
+    var sections = List.filled(flights.size, concat([later]))
+    sections[0] = whole[..size]
+    expect parse(with_sections(flights, sections))
+      == Pass { flights, issued: model_issue_date(whole[..size]) }
+  }
 }
 
 const there_and_back = [

@@ -103,6 +103,62 @@ test "a pass that fills another's cut-short section isn't silently dropped" with
   })
 }
 
+test "a pass whose issue date can't be read is dated from its flights" with scenarios {
+  with_samples(() => {
+    barcodes = [
+      "M1DOE/JANE            EABC123 LHRJFKXY 0123 005Y012A0034 10B>6070WW 353",
+      "M1DOE/JANE            EABC123 LHRJFKXY 0123 005Y012A0034 10B>6070WW6000",
+      "M1DOE/JANE            EABC123 LHRJFKXY 0123 005Y012A0034 10B>6070WW6367",
+      "M1DOE/JANE            EABC123 DELLHRXY 0123 170Y012A0034 10B>6070WW 169",
+      "M1DOE/JANE            EABC123 DELLHRXY 0123 170Y012A0034 10B<6070WW6169",
+      "M1DOE/JANE            EABC123 DELLHRXY 0123 170Y012A0034 10B>6ZZ0WW6169",
+      "M1DOE/JANE            EABC123 DELLHRXY 0123 170Y012A0034 10B>6180WW6169",
+    ]
+    stdout = """
+      line,flights,visible,status,dates,reason
+      1,LHR-JFK,yes,current,2027-01-05,
+      2,LHR-JFK,yes,current,2027-01-05,
+      3,LHR-JFK,yes,current,2027-01-05,
+      4,DEL-LHR,yes,uncertain,2026-06-19 or 2027-06-19,
+      5,DEL-LHR,yes,uncertain,2026-06-19 or 2027-06-19,
+      6,DEL-LHR,yes,uncertain,2026-06-19 or 2027-06-19,
+      7,DEL-LHR,yes,uncertain,2026-06-19 or 2027-06-19,
+
+      """
+    expect run_command(
+      "resolve - --airports airports --scanned 2026-12-20",
+      input: barcodes.join("\n"),
+    ) == CommandResult { stdout }
+  })
+}
+
+test "an impossible issue date, a bad flight and stray text are each still reported"
+    with scenarios {
+  with_samples(() => {
+    barcodes = [
+      "M1DOE/JANE            EABC123 LHRJFKXY 0123 005Y012A0034 10B>6070WW6366",
+      "M1DOE/JANE            EABC123 LHRJFKXY 0123 367Y012A0034 100",
+      "M1DOE/JANE            EABC123 LHRJFKXY 0123 005Y012A0034 10G",
+      "M1DOE/JANE            EABC123 LHRJFKXY 0123 005Y012A0034 100ABC123 JFKLHRXY 0123 020Y012A0034 100",
+    ]
+    stdout = """
+      line,flights,visible,status,dates,reason
+      1,LHR-JFK,yes,undated,,the issue date doesn't exist
+
+      """
+    stderr = """
+      passdate: line 2: a flight's day isn't from 001 to 366
+      passdate: line 3: a section's size isn't two hex digits
+      passdate: line 4: what follows the last flight isn't a signature
+
+      """
+    expect run_command(
+      "resolve - --airports airports --scanned 2026-12-20",
+      input: barcodes.join("\n"),
+    ) == CommandResult { exit_code: 1, stdout, stderr }
+  })
+}
+
 test "a bad file or date stops the command before it prints" with scenarios {
   with_samples(() => {
     write_file("twice", "airport,offset\nLHR,+00:00\nLHR,+01:00\n")
