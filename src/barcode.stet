@@ -76,11 +76,11 @@ fn next_pass(edit fields: Cursor) -> Layout {
 
   var flight_starts: List<Size> = [fields.position()]
   var flights: List<Flight> = [next_flight(edit fields)]
-  issued = parse_issue_date(next_section(edit fields))
-  for _ in 1..count {
+  issued = parse_issue_date(next_section(edit fields, is_last: count == 1))
+  for number in 2..=count {
     flight_starts.push(fields.position())
     flights.push(next_flight(edit fields))
-    _ = next_section(edit fields)
+    _ = next_section(edit fields, is_last: number == count)
   }
 
   Layout { pass: Pass { flights, issued }, flight_starts }
@@ -90,10 +90,14 @@ fn next(edit fields: Cursor, size: Int) -> [u8] {
   fields.bytes(size) catch _ { fail Problem.cut_short }
 }
 
-// A section begins with its size.
-fn next_section(edit fields: Cursor) -> [u8] {
+// A flight's extra section. If its text is shorter than its size, the rest is spaces.
+data Section { size: Int, text: [u8] }
+
+// A section begins with its size. The line may end inside the last one, if its spaces were trimmed.
+fn next_section(edit fields: Cursor, is_last: Bool) -> Section {
   size = next(edit fields, 2).parse_digits(16) else fail Problem.bad_size
-  next(edit fields, Int(size))
+  present = if is_last { min(size, fields.remaining()) } else { size }
+  Section { size, text: next(edit fields, present) }
 }
 
 fn next_flight(edit fields: Cursor) -> Flight {
@@ -112,12 +116,12 @@ fn parse_day(field: [u8]) -> DayOfYear? { DayOfYear.of(try field.parse_digits(10
 
 // The first flight's section holds one about the whole pass, which may stop after any field. An
 // issue date that can't be read counts as absent.
-fn parse_issue_date(section: [u8]) -> IssueDate? {
-  if section is not ['>', ..] { return none }
-  inner_size = try (try section.slice(2, 4)).parse_digits(16)  // It follows the version.
-  inner = try section.slice(4, 4 + inner_size)
+fn parse_issue_date(section: Section) -> IssueDate? {
+  ['>', _version, ..] = section.text else return none
+  inner_size = try (try section.text.slice(2, 4)).parse_digits(16)
+  if inner_size > section.size - 4 { return none }
 
   // It follows the kind of passenger, where they checked in and where the pass was issued.
-  field = try inner.slice(3, 7)
+  field = try section.text[4..].first_items(inner_size).slice(3, 7)
   IssueDate { year_digit: try field[0].to_digit(10), day: try parse_day(field[1..]) }
 }

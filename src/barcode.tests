@@ -21,9 +21,10 @@ test "a barcode with every part" {
   }
 }
 
-test "a barcode that stops anywhere before its signature is refused" {
-  signature = full.find('^') else panic("it has one")
-  expect parse(full.bytes[..each(0..signature)]) fails :cut_short
+test "a barcode is refused if it stops before its last section, and otherwise read" {
+  last_section = full.find_bytes("2A0140987654321") else panic("it has one")
+  expect parse(full.bytes[..each(0..last_section)]) fails :cut_short
+  expect parse(full.bytes[..each(last_section..full.size)]) == parse(full)
 }
 
 test "an issue date may be blank, zeros or left off" {
@@ -138,7 +139,11 @@ fn Padded.barcode(self) -> List<u8> {
   with_sections(@pass().flights, sections)
 }
 
-type Separator = nothing | carriage_return | space
+table Separator   | text: Str {
+  nothing         | ""
+  carriage_return | "\r"
+  space           | " "
+}
 
 test "a barcode is refused with another after it, wherever the first was cut off" (
   first: Padded,
@@ -147,13 +152,7 @@ test "a barcode is refused with another after it, wherever the first was cut off
 ) {
   whole = first.barcode()
   expect parse(whole) == first.pass()
-  between = match separator {
-    :nothing => ""
-    :carriage_return => "\r"
-    :space => " "
-  }
-
-  following = concat([between, second.barcode()])
+  following = concat([separator.text, second.barcode()])
   for cut in 1..=whole.size { expect parse(concat([whole[..cut], following])) fails _ }
 }
 
@@ -205,6 +204,38 @@ test "whatever the sections hold, the flights are read, with any issue date that
   }
 }
 
+test "trimming a barcode's trailing spaces doesn't change how it's read" (padded: Padded) {
+  whole = padded.barcode()
+  for size in whole.trim_end().size..=whole.size { expect parse(whole[..size]) == padded.pass() }
+}
+
+test "a line that ends inside its only section is read as if the rest were spaces" (
+  odd: OddSection,
+  blanks: Small,
+) {
+  flights = there_and_back[..1]
+  section = concat([odd.text(), " ".repeat(blanks)])
+  whole = with_sections(flights, [section])
+  for missing in 0..=section.size {
+    filled = concat([section[..section.size - missing], " ".repeat(missing)])
+    expect parse(whole[..whole.size - missing])
+      == Pass { flights, issued: model_issue_date(filled) }
+  }
+}
+
+test "a second barcode is noticed even if it's trimmed or has an odd section" (
+  first: Padded,
+  separator: Separator,
+  odd: OddSection,
+  blanks: Small,
+) {
+  second = with_sections(there_and_back[..1], [concat([odd.text(), " ".repeat(blanks)])])
+  whole = first.barcode()
+  for size in whole.trim_end().size..=whole.size {
+    expect parse(concat([whole[..size], separator.text, second.trim_end()])) fails :second_barcode
+  }
+}
+
 const there_and_back = [
   Flight { origin: "LHR", destination: "JFK", day: 5 },
   Flight { origin: "JFK", destination: "LHR", day: 20 },
@@ -226,6 +257,13 @@ test "a frequent flyer number that begins like a barcode isn't one, wherever it 
   section = concat([">600M1234567890", " ".repeat(each(0..100))])
   expect parse(with_sections(there_and_back, [section, section]))
     == Pass { flights: there_and_back, issued: none }
+}
+
+test "a barcode that's joined on inside a flight isn't taken for a trimmed section" {
+  // The first lacks its last four bytes, so DE falls where its section's size should be.
+  first = barcode_of([("LHRJFK", 5)]).first_bytes(56)
+  second = barcode_of([("JFKLHR", 20)]).replace("DOE/JANE", "DEAN/JOE")
+  expect parse(first + second) fails :second_barcode
 }
 
 test "a changed byte is read or refused, with no panic" (position: u8, byte: u8) {

@@ -159,6 +159,79 @@ test "an impossible issue date, a bad flight and stray text are each still repor
   })
 }
 
+test "a pass whose trailing spaces were trimmed keeps its row" with scenarios {
+  with_samples(() => {
+    barcodes = [
+      "M1DOE/JANE            EABC123 LHRJFKXY 0123 005Y012A0034 148>6180WW6353BXY              2A1251234567890 0XY",
+      "M1DOE/JANE            EABC123 DELLHRXY 0123 170Y012A0034 148>6180WW6169BXY              2A1251234567890 0XY\r",
+      "M1DOE/JANE            EABC123 DELLHRXY 0123 170Y012A0034 148>6180WW6169BXY              2A1251234567890 0XY                         ",
+      "M2DOE/JANE            EABC123 LHRDXBXY 0123 365Y012A0034 148>6180WW6353BXY              2A1251234567890 0XY                         ABC123 DXBDELXY 0123 001Y012A0034 12C2A1251234567890 0XY",
+      "M1DOE/JANE            EABC123 LHRJFKXY 0123 005Y012A0034 104",
+    ]
+    stdout = """
+      line,flights,visible,status,dates,reason
+      1,LHR-JFK,yes,current,2027-01-05,
+      2,DEL-LHR,no,expired,2026-06-19,
+      3,DEL-LHR,no,expired,2026-06-19,
+      4,LHR-DXB DXB-DEL,yes,current,2026-12-31 2027-01-01,
+      5,LHR-JFK,yes,current,2027-01-05,
+
+      """
+    expect run_command(
+      "resolve - --airports airports --scanned 2026-12-20",
+      input: barcodes.join("\n"),
+    ) == CommandResult { stdout }
+  })
+}
+
+test "a line is cut short unless it reaches its last section" with scenarios {
+  with_samples(() => {
+    barcodes = [
+      "M2DOE/JANE            EABC123 LHRDXBXY 0123 365Y012A0034 148>6180WW6353BXY              2A1251234567890 0XY",
+      "M1DOE/JANE            EABC123 LHRJFKXY 0123 005Y012A0034 10",
+      "M1DOE/JANE            EABC123 DELLHRXY 0123 170Y012A0034 10B>6070WW61",
+    ]
+    stdout = """
+      line,flights,visible,status,dates,reason
+      3,DEL-LHR,yes,uncertain,2026-06-19 or 2027-06-19,
+
+      """
+    stderr = """
+      passdate: line 1: the barcode is cut short
+      passdate: line 2: the barcode is cut short
+
+      """
+    expect run_command(
+      "resolve - --airports airports --scanned 2026-12-20",
+      input: barcodes.join("\n"),
+    ) == CommandResult { exit_code: 1, stdout, stderr }
+  })
+}
+
+test "a second barcode is noticed if either is trimmed or has an odd issue date" with scenarios {
+  with_samples(() => {
+    barcodes = [
+      "M1DOE/JANE            EABC123 LHRJFKXY 0123 005Y012A0034 1FF>6070WW6353M1ROE/RICHARD         EDEF456 JFKLHRXY 0124 020Y012A0034 100",
+      "M1DOE/JANE            EABC123 LHRJFKXY 0123 005Y012A0034 100^108GIWVC5EHM1DOE/JANE            EABC123 JFKLHRXY 0123 020Y012A0034 148>6180WW6353BXY              2A1251234567890 0XY",
+      "M1DOE/JANE            EABC123 LHRJFKXY 0123 005Y012A0034 100^108GIWVC5EH\rM1DOE/JANE            EABC123 JFKLHRXY 0123 020Y012A0034 10B>6070WW6000",
+    ]
+    stdout = """
+      line,flights,visible,status,dates,reason
+
+      """
+    stderr = """
+      passdate: line 1: the line holds more than one barcode
+      passdate: line 2: the line holds more than one barcode
+      passdate: line 3: the line holds more than one barcode
+
+      """
+    expect run_command(
+      "resolve - --airports airports --scanned 2026-12-20",
+      input: barcodes.join("\n"),
+    ) == CommandResult { exit_code: 1, stdout, stderr }
+  })
+}
+
 test "a bad file or date stops the command before it prints" with scenarios {
   with_samples(() => {
     write_file("twice", "airport,offset\nLHR,+00:00\nLHR,+01:00\n")
@@ -214,6 +287,25 @@ test "sweep lists an undated pass for every reason but being issued later" with 
       """
     command = "sweep - --airports airports --from 2026-12-19 --to 2026-12-20"
     expect run_command(command, input: barcodes.join("\n")) == CommandResult { stdout }
+  })
+}
+
+test "sweep reads trimmed passes and odd issue dates too" with scenarios {
+  with_samples(() => {
+    barcodes = [
+      "M1DOE/JANE            EABC123 LHRJFKXY 0123 020Y012A0034 148>6180WW6353BXY              2A1251234567890 0XY",
+      "M1DOE/JANE            EABC123 LHRJFKXY 0123 020Y012A0034 148>6180WW 353BXY              2A1251234567890 0XY",
+    ]
+    stdout = """
+      line,flights,hidden_from,hidden_to,old_date,status,dates,reason
+      1,LHR-JFK,2026-12-17,2026-12-31,2026-01-20,current,2027-01-20,
+      2,LHR-JFK,2026-12-01,2026-12-31,2026-01-20,current,2027-01-20,
+
+      """
+    expect run_command(
+      "sweep - --airports airports --from 2026-12-01 --to 2027-01-31",
+      input: barcodes.join("\n"),
+    ) == CommandResult { stdout }
   })
 }
 
