@@ -2,6 +2,7 @@
 // on dates is kept, so a passenger's name or booking code can't reach the output.
 import cursor { Cursor }
 import ./calendar { DayOfYear }
+import ./shared_lines { flight_count, flight_start, has_every_flight }
 
 pub type Airport = Text
   where it.size == 3 and it.bytes.all(letter => letter is 'A'..='Z'),
@@ -31,14 +32,22 @@ pub table Problem | message: LogLine {
 // M, the count of flights, the passenger's name and the kind of ticket.
 const header_size = 23
 
-// A pass, and the position in the text at which each of its flights begins.
-data Layout { pass: Pass, flight_starts: List<Size> }
+// A pass, the position at which each of its flights begins, and the text after the last one.
+data Layout { pass: Pass, flight_starts: List<Size>, rest: [u8] }
 
 pub fn parse(line: [u8]) -> Pass {
   claim never panics
+  claim if succeeds { begins_with_pass(line) and has_every_flight(line) }
 
-  var fields = cursor.new(line)
-  Layout { pass, flight_starts } = next_pass(edit fields)
+  // Another barcode only goes unnoticed if it shares a flight, and its name has no slash.
+  claim every at in 1..line.size {
+    if succeeds and begins_with_pass(line[at..]) {
+      not line[at..].first_items(23).has('/')
+        and any index in 0..flight_count(line) { flight_start(line, index) == at + 23 }
+    }
+  }
+
+  Layout { pass, flight_starts, rest } = read_layout(line)
 
   // Any part may be miscounted or cut short, so no size can say where another barcode begins.
   for at in 1..line.size {
@@ -48,13 +57,12 @@ pub fn parse(line: [u8]) -> Pass {
   }
 
   // A signature begins with ^, or with > in early versions. Anything else could be a lost flight.
-  if fields.rest.trim() is not [] | ['^', ..] | ['>', ..] { fail Problem.trailing_text }
+  if rest.trim() is not [] | ['^', ..] | ['>', ..] { fail Problem.trailing_text }
   pass
 }
 
 fn begins_with_pass(text: [u8]) -> Bool {
-  var fields = cursor.new(text)
-  _ = next_pass(edit fields) catch _ { return false }
+  _ = read_layout(text) catch _ { return false }
   true
 }
 
@@ -68,7 +76,14 @@ fn is_lookalike(line: [u8], at: Size, flight_starts: [Size]) -> Bool {
 }
 
 // Reads up to the signature.
-fn next_pass(edit fields: Cursor) -> Layout {
+fn read_layout(text: [u8]) -> Layout {
+  claim if succeeds {
+    has_every_flight(text)
+      and result.flight_starts.size == flight_count(text)
+      and every index, start in result.flight_starts { start == flight_start(text, index) }
+  }
+
+  var fields = cursor.new(text)
   if next(edit fields, 1) != "M".bytes { fail Problem.not_a_pass }
   count = next(edit fields, 1).parse_digits(10) else fail Problem.not_a_pass
   if count == 0 { fail Problem.not_a_pass }
@@ -77,13 +92,20 @@ fn next_pass(edit fields: Cursor) -> Layout {
   var flight_starts: List<Size> = [fields.position()]
   var flights: List<Flight> = [next_flight(edit fields)]
   issued = parse_issue_date(next_section(edit fields, is_last: count == 1))
-  for number in 2..=count {
+  for index in 1..count {
+    invariant flight_starts.size == index
+    invariant fields.position() <= text.size and fields.rest == text[fields.position()..]
+    invariant if index < count { fields.position() == flight_start(text, index) }
+    invariant every done, start in flight_starts {
+      start == flight_start(text, done) and start + 37 <= text.size
+    }
+
     flight_starts.push(fields.position())
     flights.push(next_flight(edit fields))
-    _ = next_section(edit fields, is_last: number == count)
+    _ = next_section(edit fields, is_last: index == count - 1)
   }
 
-  Layout { pass: Pass { flights, issued }, flight_starts }
+  Layout { pass: Pass { flights, issued }, flight_starts, rest: fields.rest }
 }
 
 fn next(edit fields: Cursor, size: Int) -> [u8] {
