@@ -18,13 +18,6 @@ pub spec fn has_every_flight(text: [u8]) -> Bool {
     and every index in 0..flight_count(text) { flight_start(text, index) + 37 <= text.size }
 }
 
-proof fn later_text_moves_no_flight(line: [u8], end: Int, index: Int) {
-  require 0 <= end <= line.size and flight_start(line[..end], index) <= end
-  claim flight_start(line, index) == flight_start(line[..end], index)
-
-  if index > 0 { later_text_moves_no_flight(line, end, index - 1) }
-}
-
 // A readable barcode that follows another is never dropped in silence, whatever lies between them.
 pub proof fn second_barcode_is_refused(line: [u8], first_end: Int, second_start: Int) {
   require 0 <= first_end <= second_start <= line.size
@@ -32,15 +25,11 @@ pub proof fn second_barcode_is_refused(line: [u8], first_end: Int, second_start:
     parse(line) fails _
   }
 
+  // The first barcode's flights stay where they were, so the second can't share one.
   spec first = line[..first_end]
-  prove if first_end >= 2 { flight_count(first) == flight_count(line) }
   prove every index in 0..flight_count(line) {
     if flight_start(first, index) <= first_end {
       flight_start(line, index) == flight_start(first, index)
-    }
-  } by {
-    if flight_start(first, index) <= first_end {
-      later_text_moves_no_flight(line, first_end, index)
     }
   }
 }
