@@ -40,17 +40,19 @@ pub fn parse(line: [u8]) -> Pass {
   claim if succeeds { begins_with_pass(line) and has_every_flight(line) }
 
   // Another barcode only goes unnoticed if it shares a flight, and its name has no slash.
-  claim every at in 1..line.size {
-    if succeeds and begins_with_pass(line[at..]) {
-      not line[at..].first_items(23).has('/')
-        and any index in 0..flight_count(line) { flight_start(line, index) == at + 23 }
+  claim every start in 1..line.size {
+    if succeeds and begins_with_pass(line[start..]) {
+      not line[start..].first_items(23).has('/')
+        and any index in 0..flight_count(line) { flight_start(line, index) == start + 23 }
     }
   }
 
   Layout { pass, flight_starts, rest } = read_layout(line)
 
   // Any part may be miscounted or cut short, so no size can say where another barcode begins.
-  for at in 1..line.size {
+  var at = 0
+  while line[at + 1..].find('M') is some(skipped) {
+    at += 1 + skipped
     if begins_with_pass(line[at..]) and not is_lookalike(line, at, flight_starts) {
       fail Problem.second_barcode
     }
@@ -79,6 +81,7 @@ fn is_lookalike(line: [u8], at: Size, flight_starts: [Size]) -> Bool {
 fn read_layout(text: [u8]) -> Layout {
   claim if succeeds {
     has_every_flight(text)
+      and text[0] == 'M'
       and result.flight_starts.size == flight_count(text)
       and every index, start in result.flight_starts { start == flight_start(text, index) }
   }

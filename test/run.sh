@@ -22,3 +22,9 @@ expect "$(grep -c ,LHR-JFK,yes,current,2027-01-05, out)" 200000
 code=0
 echo M1DOE | "$PROGRAM" resolve - --airports airports.csv > out 2> err || code=$?
 expect "$code $(cat err)" '1 passdate: line 1: the barcode is cut short'
+
+# A second barcode is found at the end of a very long line that's full of false starts.
+code=0
+{ printf '%s^' "$january"; yes M9 | head -n 5000000 | tr -d '\n'; echo "$january"; } > long.txt
+"$PROGRAM" resolve long.txt --airports airports.csv > out 2> err || code=$?
+expect "$code $(cat err)" '1 passdate: line 1: the line holds more than one barcode'
