@@ -1,7 +1,7 @@
 # Notes
 
 ## Open questions
-- **Should a barcode with no slash in its name always be noticed on another's line?** It's missed in one place: where the first is cut off 23 characters before one of its later flights, so that the second's flights are read as the first's. A sound pass looks just like that if a field such as the frequent flyer number M1234 falls there, and I kept that pass's row.
+- **Is the slash in a name enough to tell a second barcode from a field that looks like one?** If a barcode is cut off 23 characters before one of its later flights, and another follows, the second's flights read as the first's. A sound pass looks just the same if a field such as the frequent flyer number M1234 falls there. I count it as a second barcode only if those 23 characters have a slash. So there, a barcode with no slash in its name is missed, despite rule 9, and a sound pass that happens to have a slash is refused.
 
 ## Rules that always hold
 1. Day 366 is never placed in a year that lacks it, and every date has the day number that's in the barcode.

@@ -162,7 +162,7 @@ type InnerSize = hex(Small) | other([u8; 2])
 type DateField = digits(Digit, day: UpTo999) | other([u8; 4])
 type Small = Int where 0 <= it <= 30
 type UpTo999 = Int where 0 <= it <= 999
-type Short = List<u8> where it.size <= 20  // too short to hold another barcode
+type Short = List<u8> where it.size <= 20  // too short to hold a header
 
 fn OddSection.text(self) -> List<u8> {
   inner_size = match @inner_size {
@@ -199,9 +199,19 @@ test "whatever the sections hold, the flights are read, with any issue date that
   for size in 0..=whole.size {
     var sections = List.filled(flights.size, concat([later]))
     sections[0] = whole[..size]
-    expect parse(with_sections(flights, sections))
-      == Pass { flights, issued: model_issue_date(whole[..size]) }
+    found: Pass? = parse(with_sections(flights, sections)) catch :second_barcode { none }
+    pass = Pass { flights, issued: model_issue_date(whole[..size]) }
+    expect found == if ends_with_header(whole[..size], flights.size - 1) { none } else { pass }
   }
+}
+
+// With the flights that follow it, such a section makes a second barcode.
+fn ends_with_header(section: [u8], flights_left: Int) -> Bool {
+  header = section.last_items(23)
+  header.size == 23
+    and header[0] == 'M'
+    and 1 <= Int(header[1]) - Int('0') <= flights_left
+    and header.has('/')
 }
 
 test "trimming a barcode's trailing spaces doesn't change how it's read" (padded: Padded) {
@@ -249,7 +259,8 @@ test "a second barcode is noticed in any flight's section, whatever its name" {
 }
 
 test "a second barcode can't pass its flight off as the first one's" {
-  line = with_sections(there_and_back, [concat([">600M1ROE/RICHARD         E"]), []])
+  section = each(">600M1ROE/RICHARD         E", ">M100WW0000\0\0\0\0/\0\0\0\0\0\0\0\0")
+  line = with_sections(there_and_back, [concat([section]), []])
   expect parse(line) fails :second_barcode
 }
 
