@@ -1,7 +1,7 @@
 # Notes
 
 ## Open questions
-- **Is the slash in a name enough to tell a second barcode from a field that looks like one?** If a barcode is cut off 23 characters before one of its later flights, and another follows, the second's flights read as the first's. A sound pass looks just the same if a field such as the frequent flyer number M1234 falls there. I count it as a second barcode only if those 23 characters have a slash. So there, a barcode with no slash in its name is missed, despite rule 9, and a sound pass that happens to have a slash is refused.
+- **Should a wallet hide a long trip that was first saved over 270 days early, even after it's scanned again the day before?** Take flights on days 272 and 107, with no issue date, saved on 2026-01-01 and again on 2026-09-28. The second scan offers the true trip, from 2026-09-29, but also the year before's, which is the only one that the first scan offers. I keep just the shared reading, as the ticket says, so the pass stays hidden on the day of its first flight, though `resolve` would show it.
 
 ## Rules that always hold
 1. Day 366 is never placed in a year that lacks it, and every date has the day number that's in the barcode.
@@ -12,7 +12,12 @@
 6. A printed row says just what was decided about my pass, and an undated one gives a true reason.
 7. Trimming a readable barcode's trailing spaces never changes its rows.
 8. A pass whose issue date can't be read gets just the answer that it would get with none.
-9. A readable barcode that follows another on a line is never dropped in silence.
+9. A readable barcode that follows another on a line is never dropped in silence, unless it has no slash in its name and its flights fall exactly where the first one's should be.
+10. In a wallet, as today moves on, my pass's dates never change, and once it's hidden it never comes back, unless I scan it again.
+11. A pass with a next flight is always visible, and never listed below one whose next flight is later or that has none.
+12. Every readable line of a wallet is in exactly one row, and shuffling the lines changes nothing but line numbers and the order of ties.
+
+In a wallet, a pass's plausible readings are those that all its lines share, leaving aside lines that have none. If they share none, it has every reading that any of them has.
 
 ## Other rules
 - The limit of "plausible" is 270 days: the furthest that a trip lies from its scan or issue date, and a flight from the one before.
@@ -31,3 +36,6 @@
 - Blank lines are skipped, but count in line numbers. Passengers' names and booking codes are never printed.
 - Each airport has one offset, whatever the season, and may be listed only once. An offset is written like +05:30, from -12:00 to +14:00.
 - Dates run from the year 0 to 9999, and a reading that leaves those years isn't plausible.
+- A wallet's line begins with exactly YYYY-MM-DD and a comma, with no spaces around them. If it doesn't, that's the fault given, whatever follows. A date and a comma with nothing after them is a barcode that's cut short, and not a blank line.
+- Only trailing spaces are ignored when a wallet compares barcodes. A trailing tab, another seat or another signature makes a separate pass.
+- A line that's saved after today counts like any other. A damaged line has no part in any pass's dates.
