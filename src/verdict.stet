@@ -32,6 +32,14 @@ pub spec fn Verdict.offers(self, dates: Reading) -> Bool {
   }
 }
 
+pub fn Verdict.readings(self) -> List<Reading> {
+  match self {
+    :current(only) | :expired(only) => [only]
+    :uncertain(found) => found
+    :undated(_) => []
+  }
+}
+
 pub fn resolve(pass: Pass, offsets: Offsets, scanned: Date) -> Verdict {
   claim never panics
 
@@ -105,10 +113,14 @@ fn weigh(legs: [Leg], anchor: Anchor, scanned: Date) -> Verdict {
   require legs.size > 0
   claim every dates: Reading { result.offers(dates) == is_plausible(dates, legs, anchor) }
 
-  found = readings.find(legs, anchor)
+  of_readings(readings.find(legs, anchor), scanned)
+}
+
+// The verdict on a pass that has just these readings.
+pub fn of_readings(take found: List<Reading>, today: Date) -> Verdict {
   match found {
     [] => :undated(:no_plausible_dates)
-    [dates] if days_between(dates[dates.size - 1], scanned) > days_kept => :expired(dates)
+    [dates] if days_between(dates[dates.size - 1], today) > days_kept => :expired(dates)
     [dates] => :current(dates)
     else => :uncertain(found)
   }

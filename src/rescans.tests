@@ -1,0 +1,59 @@
+import ./samples { barcode_of, on }
+
+const world: Offsets = Map.of_pairs([("LHR", 0)])
+
+// The order of the saved dates mustn't matter, so this tries them both ways round.
+fn judge(day: Int, saved: [Str], today: Str, issued: Str? = none) -> Verdict {
+  pass = barcode.parse(barcode_of([("LHRJFK", day)], issued))
+  judged = resolve(pass, world, saved.map(on), on(today))
+  expect resolve(pass, world, saved.reversed().map(on), on(today)) == judged
+  judged
+}
+
+test "a used pass doesn't come back" {
+  expect judge(355, ["2025-12-19"], each("2025-01-01", "2025-12-23"))
+    == :current([on("2025-12-21")])
+  expect judge(355, ["2025-12-19"], each("2025-12-24", "2026-04-15", "2026-12-20", "9999-12-31"))
+    == :expired([on("2025-12-21")])
+}
+
+test "a pass that was over when it was saved is current on an earlier day" {
+  expect judge(2, ["2027-01-10"], "2026-12-30") == :current([on("2027-01-02")])
+}
+
+test "a pass with several readings is uncertain, even when all are over" {
+  expect judge(170, ["2024-12-20"], "2027-03-01")
+    == :uncertain([[on("2024-06-18")], [on("2025-06-19")]])
+}
+
+test "another scan narrows the readings to those that both have" {
+  expect judge(170, ["2026-12-20", "2026-06-18"], "2026-12-20") == :expired([on("2026-06-19")])
+  expect judge(170, ["2026-12-20", "2027-12-20"], "2026-12-20") == :current([on("2027-06-19")])
+}
+
+test "scans that share no reading pool them, once each and earliest first" {
+  // Each two of the first three that are neighbors do share one.
+  expect judge(170, ["2027-12-20", "2026-12-20", "2025-12-20", "2026-12-21"], "2030-01-01")
+    == :uncertain([[on("2025-06-19")], [on("2026-06-19")], [on("2027-06-19")], [on("2028-06-18")]])
+}
+
+test "a scan with no reading is left aside" {
+  expect judge(273, ["2026-01-01", "2026-09-27"], "2026-09-28", "6269")
+    == :current([on("2026-09-30")])
+  expect judge(366, ["2024-12-30", "2026-12-30"], "2026-12-30") == :expired([on("2024-12-31")])
+}
+
+test "a pass with no reading has the reason of its latest saved date, whatever today is" {
+  today = each("2026-01-01", "2027-01-01")
+  expect judge(200, ["2026-01-01", "2026-09-27", "2026-02-01"], today, "6269")
+    == :undated(:no_plausible_dates)
+  expect judge(200, ["2026-01-01", "2024-09-27"], today, "6269") == :undated(:issued_after_scan)
+}
+
+test "a long trip that's saved over 270 days early stays hidden after another scan" {
+  // NOTES.md has this as an open question.
+  pass = barcode.parse(barcode_of([("LHRJFK", 272), ("LHRDEL", 107)]))
+  expect resolve(pass, world, [on("2026-01-01"), on("2026-09-28")], on("2026-09-29"))
+    == :expired([on("2025-09-29"), on("2026-04-17")])
+  expect verdict.resolve(pass, world, on("2026-09-28")).is_visible()
+}
