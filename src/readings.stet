@@ -121,7 +121,7 @@ fn is_near(dates: [Date], anchor: Anchor) -> Bool {
     and days_between(dates[dates.size - 1], anchor.date) <= anchor.event.max_days_after_trip
 }
 
-const minutes_per_day = 24 * 60
+pub const minutes_per_day = 24 * 60
 
 // A flight may leave at any time on its local day, so that day has to end after every earlier
 // flight's begins. Comparing neighbors alone would let a trip creep backward.
