@@ -7,12 +7,14 @@ import ./barcode { Pass }
 import ./report
 import ./sweep
 import ./verdict
+import ./wallet
 
-// Works out the years of boarding passes. PASSES has a barcode on each line, and - is standard
-// input.
+// Works out the years of boarding passes. PASSES has a barcode on each line. In SAVED, each follows
+// the date that it was saved, as YYYY-MM-DD, and a comma. For either, - is standard input.
 type Command =
   | resolve(passes: cli.FileOrDash, Resolve)  // date each pass, and say whether it's shown
   | sweep(passes: cli.FileOrDash, Sweep)      // list the passes that the old app wrongly hides
+  | wallet(saved: cli.FileOrDash, Wallet)     // list saved passes once each, next flight first
 
 data Resolve {
   airports: cli.File,  // CSV with the columns airport and offset, as in DEL,+05:30
@@ -25,9 +27,15 @@ data Sweep {
   to: Date,            // the last scan date
 } where from <= to, "--from is after --to"
 
+data Wallet {
+  airports: cli.File,  // CSV with the columns airport and offset, as in DEL,+05:30
+  today: Date?,        // today's date, as YYYY-MM-DD (default: today, in UTC)
+}
+
 Command is cli.Cli
 Resolve is cli.Cli { scanned as "--scanned DATE" }
 Sweep is cli.Cli { from as "--from DATE", to as "--to DATE" }
+Wallet is cli.Cli { today as "--today DATE" }
 
 const bad_barcode_code: u8 = 1
 const bad_file_code: u8 = 2
@@ -43,21 +51,28 @@ fn read_offsets(file: cli.File) -> Offsets {
   airports.parse(text) catch e { fail BadAirports { message: "{file}: {e}" } }
 }
 
-// Prints each pass's rows, and returns the exit code. A damaged barcode doesn't stop the rest.
+// Handles each line that isn't blank, and returns the exit code. A damaged line doesn't stop the
+// rest.
+fn read_lines(edit input: io.Reader, handle: fn(Int, [u8]) fails barcode.Problem | io.Error) -> u8 {
+  var line_number = 0, exit_code: u8 = 0
+  while input.read_line() is some(line) {
+    line_number += 1
+    if line.trim().is_empty() { continue }
+    handle(line_number, line) catch barcode.Problem(problem) {
+      exit_code = io.report(bad_barcode_code, "passdate: line {line_number}: {problem.message}")
+    }
+  }
+
+  exit_code
+}
+
+// Prints each pass's rows, and returns the exit code.
 fn print_table(passes: cli.FileOrDash, header: Str, rows_for: fn(Int, Pass) -> Text) -> u8 {
-  var input = io.reader_or_stdin(passes.path()), line_number = 0, exit_code: u8 = 0
+  var input = io.reader_or_stdin(passes.path()), exit_code: u8 = 0
   io.with_stdout(print => {
     print(header)
-    while input.read_line() is some(line) {
-      line_number += 1
-      if line.trim().is_empty() { continue }
-      pass = barcode.parse(line) catch problem {
-        exit_code = io.report(bad_barcode_code, "passdate: line {line_number}: {problem.message}")
-        continue
-      }
-
-      print(rows_for(line_number, pass))
-    }
+    exit_code =
+      read_lines(edit input, (number, line) => print(rows_for(number, barcode.parse(line))))
   })
 
   exit_code
@@ -79,10 +94,27 @@ fn run_sweep(passes: cli.FileOrDash, options: Sweep) -> u8 {
   })
 }
 
+fn run_wallet(saved: cli.FileOrDash, options: Wallet) -> u8 {
+  offsets = read_offsets(options.airports)
+  today = options.today else time.date(Clock.now())
+  var input = io.reader_or_stdin(saved.path()), lines = List<wallet.Line>()
+  exit_code = read_lines(edit input, (number, line) => {
+    lines.push(wallet.Line { number, scan: barcode.parse_scan(line) })
+  })
+
+  io.with_stdout(print => {
+    print(report.wallet_header)
+    for entry in wallet.list(lines, offsets, today) { print(report.wallet_row(entry)) }
+  })
+
+  exit_code
+}
+
 fn run(command: Command) -> u8 {
   match command {
     :resolve(passes, options) => run_resolve(passes, options)
     :sweep(passes, options) => run_sweep(passes, options)
+    :wallet(saved, options) => run_wallet(saved, options)
   }
 }
 

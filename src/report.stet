@@ -1,11 +1,12 @@
 // Writes results as CSV. No cell can hold a comma or a quote, so none needs quoting.
-import ./barcode { Pass }
+import ./barcode { Flight, Pass }
 import ./readings { Reading }
 import ./rows {
   dates_cell, has_cells, reason_cell, resolve_cells, route_cell, spelled, status_cell, sweep_cells,
 }
 import ./sweep { Span }
 import ./verdict { Reason, Verdict }
+import ./wallet { Entry }
 
 pub const resolve_header = "line,flights,visible,status,dates,reason\n"
 
@@ -16,8 +17,7 @@ pub fn resolve_row(line_number: Int, pass: Pass, judged: Verdict) -> Text {
     rows.resolve_cells_read_back(line_number, pass, judged)
   }
 
-  visible = if judged.is_visible() { "yes" } else { "no" }
-  "{line_number},{route(pass)},{visible},{verdict_cells(judged)}\n"
+  "{line_number},{route(pass)},{visible(judged)},{verdict_cells(judged)}\n"
 }
 
 pub const sweep_header = "line,flights,hidden_from,hidden_to,old_date,status,dates,reason\n"
@@ -33,10 +33,29 @@ pub fn sweep_row(line_number: Int, pass: Pass, span: Span) -> Text {
   "{line_number},{route(pass)},{span.from},{span.to},{span.mistake.old_date},{correction}\n"
 }
 
+pub const wallet_header = "lines,flights,visible,status,dates,reason,next_flight,next_date\n"
+
+pub fn wallet_row(entry: Entry) -> Text {
+  Entry { line_numbers, pass, judged, next } = entry
+  lines = line_numbers.map(number => "{number}").join(" ")
+  next_cells = match next {
+    some(flight) => "{flight_text(pass.flights[flight.at])},{flight.date}"
+    none => ","
+  }
+
+  "{lines},{route(pass)},{visible(judged)},{verdict_cells(judged)},{next_cells}\n"
+}
+
 fn route(pass: Pass) -> Text {
   claim result == route_cell(pass)
 
-  pass.flights.map(flight => "{flight.origin}-{flight.destination}").join(" ")
+  pass.flights.map(flight_text).join(" ")
+}
+
+fn flight_text(flight: Flight) -> Text { "{flight.origin}-{flight.destination}" }
+
+fn visible(judged: Verdict) -> Str {
+  if judged.is_visible() { "yes" } else { "no" }
 }
 
 // The cells status, dates and reason.
