@@ -1,7 +1,9 @@
 // These tests run the real main on a simulated machine.
+import random
 import server/scenarios { CommandResult, run_command, write_file }
 import ./barcode { Flight }
 import ./samples { barcode_for, barcode_of, issued_on, offset_text, on }
+import ./wallet_model
 
 const sample_passes: [u8] = embed "../samples/passes.txt"
 const sample_airports: [u8] = embed "../samples/airports.csv"
@@ -426,6 +428,32 @@ test "nothing that's printed depends on who's flying, wherever the passes are gi
   })
 }
 
+// Each line gets its own seat, so that damage can't make two lines the same for just one traveler.
+fn saved_file(barcodes: Barcodes, traveler: Traveler) -> List<u8> {
+  var file = List<u8>()
+  for index, drawn in barcodes {
+    line = passes_file([drawn], traveler).replace("012A", "{index}{index}{index}A")
+    file.extend(concat(["2028-12-29,", line, "2028-12-30,", line]))
+  }
+
+  file
+}
+
+test "nothing that a wallet prints depends on who's flying" (
+  barcodes: Barcodes,
+  one: Traveler,
+  other: Traveler,
+) with scenarios {
+  with_samples(() => {
+    for files in ["saved --airports airports", "airports --airports saved"] {
+      write_file("saved", saved_file(barcodes, one))
+      printed = run_command("wallet --today 2028-12-29 {files}")
+      write_file("saved", saved_file(barcodes, other))
+      expect run_command("wallet --today 2028-12-29 {files}") == printed
+    }
+  })
+}
+
 fn run_wallet_on(lines: [Str], today: Str) -> CommandResult {
   run_command("wallet - --airports airports --today {today}", input: lines.join("\n") + "\n")
 }
@@ -628,5 +656,58 @@ test "a bad file or date stops a wallet before it prints" with scenarios {
     expect refusal.exit_code == 2 and refusal.stdout == "" and refusal.stderr.contains("--today")
     expect run_command("wallet lost --airports airports")
       == CommandResult { exit_code: 2, stderr: "passdate: \"lost\": no such file or folder\n" }
+  })
+}
+
+// These reach other years often, and also land within a day or two of a flight.
+type Seasons = Int where -5 <= it <= 5
+type FewDays = Int where -3 <= it <= 3
+data When { seasons: Seasons, days: FewDays }
+
+fn When.date(self) -> Date { day_after(@seasons * 122 + @days) }
+
+type Stops = List<(Origin, When)> where 1 <= it.size <= 3
+data Ticket { stops: Stops, issued: When? }
+type Tickets = List<Ticket> where 1 <= it.size <= 4
+data Saving { ticket: u8, saved: When, is_padded: Bool }
+type Savings = List<Saving> where it.size <= 12
+
+fn Ticket.barcode(self) -> Text {
+  flights = @stops.map(((origin, when)) => Flight {
+    origin: origin.name.upper_ascii(),
+    destination: "JFK",
+    day: when.date().day_of_year(),
+  })
+
+  barcode_for(Pass { flights, issued: @issued.map(when => issued_on(when.date())) })
+}
+
+fn saved_lines(tickets: Tickets, savings: Savings) -> List<Text> {
+  savings.map(saving => {
+    padding = if saving.is_padded { "  " } else { "" }
+    "{saving.saved.date()},{tickets[Int(saving.ticket) % tickets.size].barcode()}{padding}"
+  })
+}
+
+test "a wallet agrees with a plain model, as time passes and with its lines shuffled" (
+  tickets: Tickets,
+  savings: Savings,
+  akl: airports.Offset,
+  hnl: airports.Offset?,
+  todays: [When; 2],
+  seed: u64,
+) with scenarios {
+  var offsets: Offsets = Map.of_pairs([("LHR", 0), ("AKL", akl)])
+  if hnl is some(offset) { offsets["HNL"] = offset }
+  var lines = saved_lines(tickets, savings), rng = random.new(seed)
+  scenarios.run(main, autostart: false, () => {
+    table_rows = offsets.map((airport, offset) => "{airport},{offset_text(offset)}\n")
+    write_file("airports", "airport,offset\n{table_rows.join("")}")
+    for today in todays {
+      stdout = wallet_model.table_for(lines, offsets, today.date())
+      command = "wallet - --airports airports --today {today.date()}"
+      expect run_command(command, input: lines.join("\n")) == CommandResult { stdout }
+      rng.shuffle(edit lines)
+    }
   })
 }

@@ -1,0 +1,84 @@
+// A slow, plain wallet, written from the ticket's words. It takes each line's readings from
+// `resolve`, and shares no other code with the real one.
+import time { Date }
+import ./airports { Offsets }
+import ./barcode { Pass }
+import ./readings { Reading }
+import ./samples { on }
+import ./verdict { Verdict }
+import ./report
+
+data Row { text: Text, place: (Int, Int, Int) }
+
+// What the command prints. Every line has to be readable.
+pub fn table_for(lines: [Text], offsets: Offsets, today: Date) -> Text {
+  barcodes = lines.map(line => line[11..].trim_end())
+  var rows = List<Row>()
+  for first, text in barcodes {
+    if barcodes[..first].has(text) { continue }
+    numbers = List.filled_by(lines.size, at => at + 1).filter(n => barcodes[n - 1] == text)
+    saved = numbers.map(n => on(lines[n - 1][..10]))
+    rows.push(row_for(numbers, saved.sorted(), barcode.parse(text), offsets, today))
+  }
+
+  "lines,flights,visible,status,dates,reason,next_flight,next_date\n"
+    + rows.sorted_by(row => row.place).map(row => row.text).join("")
+}
+
+fn row_for(numbers: [Int], saved: [Date], pass: Pass, offsets: Offsets, today: Date) -> Row {
+  verdicts = saved.map(date => verdict.resolve(pass, offsets, date))
+  found = readings_of(verdicts)
+  judged: Verdict = match found {
+    [] => verdicts[verdicts.size - 1]
+    [only] if today.start_of_day() > only[only.size - 1].start_of_day() + 48h => :expired(only)
+    [only] => :current(only)
+    else => :uncertain(found)
+  }
+
+  // The middle cells are those of resolve's row.
+  cells = numbers.map(n => "{n}").join(" ") + report.resolve_row(0, pass, judged)[1..].trim_end()
+  if next_flights(found, pass, offsets, today).min() is some((date, at)) {
+    next = "{pass.flights[at].origin}-{pass.flights[at].destination},{date}"
+    return Row { text: "{cells},{next}\n", place: (1, date.day_number(), numbers[0]) }
+  }
+
+  :expired(dates) = judged else return Row { text: "{cells},,\n", place: (2, 0, numbers[0]) }
+  Row { text: "{cells},,\n", place: (3, -dates[dates.size - 1].day_number(), numbers[0]) }
+}
+
+fn readings_of(verdicts: [Verdict]) -> List<Reading> {
+  var offers = List<List<Reading>>(), pooled = List<Reading>()
+  for judged in verdicts {
+    match judged {
+      :current(only) | :expired(only) => offers.push([only])
+      :uncertain(found) => offers.push(found)
+      :undated(_) => {}
+    }
+  }
+
+  for found in offers {
+    for dates in found { pooled.push_unique(dates) }
+  }
+
+  pooled.sort_by(dates => dates[0])
+  shared = pooled.filter(dates => offers.count(found => found.has(dates)) == offers.size)
+  if shared.is_empty() { pooled } else { shared }
+}
+
+// The date and position of each reading's first flight that isn't gone.
+fn next_flights(found: [Reading], pass: Pass, offsets: Offsets, today: Date) -> List<(Date, Int)> {
+  var nexts = List<(Date, Int)>()
+  for dates in found {
+    ends = List.filled_by(dates.size, at => {
+      dates[at].start_of_day() + 24h - 1m * offsets[pass.flights[at].origin]
+    })
+
+    for at, date in dates {
+      if ends[at..].any(end => end <= today.start_of_day()) { continue }
+      nexts.push((date, at))
+      break
+    }
+  }
+
+  nexts
+}
