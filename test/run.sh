@@ -28,3 +28,21 @@ code=0
 { printf '%s^' "$january"; yes M9 | head -n 5000000 | tr -d '\n'; echo "$january"; } > long.txt
 "$PROGRAM" resolve long.txt --airports airports.csv > out 2> err || code=$?
 expect "$code $(cat err)" '1 passdate: line 1: the line holds more than one barcode'
+
+# A wallet of 200,000 passes, whose flights are on each day from 001 to 080 in turn.
+awk 'BEGIN { for (n = 0; n < 200000; n++)
+  printf "2026-12-20,M1DOE/%06d          EABC123 LHRJFKXY 0123 %03dY012A0034 100\n", n, n % 80 + 1
+}' > saved.txt
+timeout 20 "$PROGRAM" wallet saved.txt --airports airports.csv --today 2027-01-05 > out
+expect "$(grep -c ,LHR-JFK, out)" 200000
+expect "$(sed -n 2p out)" 5,LHR-JFK,yes,current,2027-01-05,,LHR-JFK,2027-01-05
+expect "$(tail -n 1 out)" 199921,LHR-JFK,no,expired,2027-01-01,,,
+
+# One pass that's saved 200,000 times, in every year, has a reading in each.
+awk -v pass="$january" 'BEGIN { for (n = 0; n < 200000; n++)
+  printf "%04d-01-%02d,%s\n", n * 7919 % 10000, n / 10000 + 1, pass
+}' > saved.txt
+timeout 20 "$PROGRAM" wallet saved.txt --airports airports.csv --today 2027-01-06 > out
+expect "$(sed 1d out | cut -d , -f 1)" "$(seq -s ' ' 200000)"
+expect "$(sed 1d out | cut -d , -f 5)" "$(seq -s ' or ' -f %04g-01-05 0 9999)"
+expect "$(sed 1d out | cut -d , -f 2-4,6-)" LHR-JFK,yes,uncertain,,LHR-JFK,2028-01-05
