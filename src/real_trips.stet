@@ -134,7 +134,7 @@ proof fn near_reading_is_unique(dates: [Date], other: [Date], legs: [Leg], ancho
   }
 }
 
-proof fn readings_are_a_year_apart(one: [Date], other: [Date], legs: [Leg], at: Int) {
+pub proof fn readings_are_a_year_apart(one: [Date], other: [Date], legs: [Leg], at: Int) {
   require is_one_trip(one, legs), runs_in_order(one, legs), 0 <= at < legs.size
   require is_one_trip(other, legs), runs_in_order(other, legs)
   claim if one[0] == other[0] { one[at] == other[at] }

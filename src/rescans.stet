@@ -1,34 +1,115 @@
 // Dates a pass from all the dates on which it was saved.
-import time { Date }
+import time { Date, days_between }
 import ./airports { Offsets }
 import ./barcode { Pass }
+import ./plausible { is_reading }
 import ./readings { Reading }
 import ./verdict { Verdict }
+import ./wallet_rules { are_earliest_first, is_offered, is_ruled_out, is_saved_reading }
 
 // Today only decides whether a pass with one reading has expired.
 pub fn resolve(pass: Pass, offsets: Offsets, saved_dates: [Date], today: Date) -> Verdict {
   require saved_dates.size > 0
+  claim every dates: Reading {
+    result.offers(dates) == is_saved_reading(dates, pass, offsets, saved_dates)
+  }
 
-  offers = saved_dates
-    .map(saved => verdict.resolve(pass, offsets, saved).readings())
-    .filter(found => not found.is_empty())
+  claim if result is :uncertain(found) { found.size >= 2 and are_earliest_first(found) }
+  claim if result is :current(dates) { days_between(dates[dates.size - 1], today) <= 2 }
+  claim if result is :expired(dates) { days_between(dates[dates.size - 1], today) > 2 }
+
+  // With no reading, it has the reason that its latest saved date gives.
+  claim every latest in saved_dates {
+    if result is :undated(_) and every saved in saved_dates { saved <= latest } {
+      result == verdict.resolve(pass, offsets, latest)
+    }
+  }
+
+  offers = offers_for(pass, offsets, saved_dates)
   if offers.is_empty() {
     latest = saved_dates.max() else panic("there's a saved date")
     return verdict.resolve(pass, offsets, latest)
   }
 
+  spec pooled = offers.flat_map(found => found)
+  prove every one in pooled {
+    every other in pooled {
+      one.size > 0
+        and other.size > 0
+        and if one[0].day_number() == other[0].day_number() { one == other }
+    }
+  } by {
+    wallet_rules.first_date_settles_the_rest(one, other, pass, offsets, saved_dates)
+  }
+
   verdict.of_readings(combine(offers), today)
+}
+
+// The readings that each saved date gives, leaving aside those that give none.
+fn offers_for(pass: Pass, offsets: Offsets, saved_dates: [Date]) -> List<List<Reading>> {
+  claim every found in result { found.size > 0 and are_earliest_first(found) }
+  claim every dates: Reading {
+    is_offered(dates, pass, offsets, saved_dates) == any found in result { found.has(dates) }
+  }
+
+  claim every dates: Reading {
+    is_ruled_out(dates, pass, offsets, saved_dates) == any found in result { not found.has(dates) }
+  }
+
+  var offers = List<List<Reading>>()
+  for at, saved in saved_dates {
+    invariant every found in offers { found.size > 0 and are_earliest_first(found) }
+    invariant every dates: Reading {
+      is_offered(dates, pass, offsets, saved_dates[..at])
+        == any found in offers { found.has(dates) }
+    }
+
+    invariant every dates: Reading {
+      is_ruled_out(dates, pass, offsets, saved_dates[..at])
+        == any found in offers { not found.has(dates) }
+    }
+
+    found = verdict.resolve(pass, offsets, saved).readings()
+    prove every dates: Reading { found.has(dates) == is_reading(dates, pass, offsets, saved) }
+    prove if found.size > 0 { is_reading(found[0], pass, offsets, saved) }
+    if not found.is_empty() { offers.push(found) }
+  }
+
+  offers
 }
 
 // The readings that all the offers share, or else all that any of them has. Earliest first.
 fn combine(offers: [List<Reading>]) -> List<Reading> {
   require offers.size > 0
+  proved require are_earliest_first(offers[0])
+  spec all_readings = offers.flat_map(found => found)
+  proved require every one in all_readings {
+    every other in all_readings {
+      one.size > 0
+        and other.size > 0
+        and if one[0].day_number() == other[0].day_number() { one == other }
+    }
+  }
+
+  claim are_earliest_first(result)
+  spec has_shared = any dates in offers[0] {
+    every found in offers { found.has(dates) }
+  }
+
+  claim every dates: Reading {
+    result.has(dates)
+      == if has_shared {
+        every found in offers { found.has(dates) }
+      } else {
+        any found in offers { found.has(dates) }
+      }
+  }
 
   shared = offers[0].filter(dates => offers.all(found => found.has(dates)))
   if not shared.is_empty() { return shared }
 
   var pooled = offers.flat_map(found => found)
-  pooled.sort()
+  pooled.sort_by(dates => dates[0].day_number())
   pooled.dedup()
   pooled
 }

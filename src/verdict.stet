@@ -7,6 +7,7 @@ import ./plausible {
   has_offsets, is_anchor, is_impossible, is_issued_later, is_plausible, is_reading, with_offsets,
 }
 import ./readings { Anchor, Leg, Reading }
+import ./wallet_rules { are_earliest_first }
 
 pub type Verdict = current(Reading) | expired(Reading) | uncertain(List<Reading>) | undated(Reason)
 
@@ -33,6 +34,8 @@ pub spec fn Verdict.offers(self, dates: Reading) -> Bool {
 }
 
 pub fn Verdict.readings(self) -> List<Reading> {
+  claim every dates: Reading { result.has(dates) == @offers(dates) }
+
   match self {
     :current(only) | :expired(only) => [only]
     :uncertain(found) => found
@@ -49,6 +52,7 @@ pub fn resolve(pass: Pass, offsets: Offsets, scanned: Date) -> Verdict {
   }
 
   claim if result is :uncertain(found) { found.size >= 2 and found[0] != found[1] }
+  claim if result is :uncertain(found) { are_earliest_first(found) }
 
   // With just one, the pass is kept until two days after its last flight.
   claim if result is :current(dates) { days_between(dates[dates.size - 1], scanned) <= 2 }
@@ -112,6 +116,7 @@ fn anchor_of(issue_date: IssueDate?, scanned: Date) -> Anchor {
 fn weigh(legs: [Leg], anchor: Anchor, scanned: Date) -> Verdict {
   require legs.size > 0
   claim every dates: Reading { result.offers(dates) == is_plausible(dates, legs, anchor) }
+  claim if result is :uncertain(found) { are_earliest_first(found) }
 
   of_readings(readings.find(legs, anchor), scanned)
 }
