@@ -3,6 +3,7 @@ import time { Date }
 import ./airports { Offsets }
 import ./barcode { Flight }
 import ./readings { Reading, minutes_per_day }
+import ./wallet_rules { is_gone, is_next, is_soonest }
 
 // `at` is the flight's position in the barcode.
 pub data NextFlight { at: Size, date: Date }
@@ -10,6 +11,8 @@ pub data NextFlight { at: Size, date: Date }
 // Each reading has its own next flight. This is the earliest, and on a tie the first in the
 // barcode.
 pub fn find(flights: [Flight], found: [Reading], offsets: Offsets, today: Date) -> NextFlight? {
+  claim is_soonest(result, flights, found, offsets, today)
+
   found
     .filter_map(dates => in_reading(flights, dates, offsets, today))
     .min_by(next => (next.date.day_number(), next.at))
@@ -18,6 +21,13 @@ pub fn find(flights: [Flight], found: [Reading], offsets: Offsets, today: Date) 
 // A flight is gone once any later one is, so this looks back from the end of the trip.
 fn in_reading(flights: [Flight], dates: [Date], offsets: Offsets, today: Date) -> NextFlight? {
   require dates.size == flights.size
+  claim if result is some(next) {
+    is_next(next.at, dates, flights, offsets, today) and next.date == dates[next.at]
+  }
+
+  claim if result is none {
+    every at in 0..dates.size { is_gone(at, dates, flights, offsets, today) }
+  }
 
   var at = dates.size
   while at > 0 and not has_ended(flights[at - 1], dates[at - 1], offsets, today) { at -= 1 }

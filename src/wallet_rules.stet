@@ -2,8 +2,9 @@
 // definitions, which share none of their code or constants.
 import time { Date }
 import ./airports { Offsets }
-import ./barcode { Pass }
-import ./plausible { is_reading, with_offsets }
+import ./barcode { Flight, Pass }
+import ./next_flight { NextFlight }
+import ./plausible { is_reading, midnight, with_offsets }
 import ./readings { Reading }
 import ./real_trips
 
@@ -55,4 +56,56 @@ pub proof fn first_date_settles_the_rest(
   } by {
     real_trips.readings_are_a_year_apart(one, other, with_offsets(pass.flights, offsets), at)
   }
+}
+
+// The flight's date, or a later flight's, has ended at its origin by the start of today in UTC.
+pub spec fn is_gone(
+  at: Int,
+  dates: [Date],
+  flights: [Flight],
+  offsets: Offsets,
+  today: Date,
+) -> Bool {
+  0 <= at and dates.size == flights.size and any later in at..dates.size {
+    offset = offsets.get(flights[later].origin) else 0
+    midnight(dates[later], offset) + 1440 <= midnight(today, 0)
+  }
+}
+
+// It's the first flight of this reading that isn't gone.
+pub spec fn is_next(
+  at: Int,
+  dates: [Date],
+  flights: [Flight],
+  offsets: Offsets,
+  today: Date,
+) -> Bool {
+  0 <= at < dates.size
+    and not is_gone(at, dates, flights, offsets, today)
+    and every earlier in 0..at { is_gone(earlier, dates, flights, offsets, today) }
+}
+
+// It's one reading's next flight, and no other's has an earlier date, or the same date and an
+// earlier place in the barcode. It's none only if every flight of every reading is gone.
+pub spec fn is_soonest(
+  next: NextFlight?,
+  flights: [Flight],
+  found: [Reading],
+  offsets: Offsets,
+  today: Date,
+) -> Bool {
+  chosen = next else return every dates in found {
+    every at in 0..dates.size { is_gone(at, dates, flights, offsets, today) }
+  }
+
+  any dates in found {
+    is_next(chosen.at, dates, flights, offsets, today) and dates[chosen.at] == chosen.date
+  }
+    and every dates in found {
+      every at, date in dates {
+        if is_next(at, dates, flights, offsets, today) {
+          chosen.date.day_number() < date.day_number() or chosen.date == date and chosen.at <= at
+        }
+      }
+    }
 }
