@@ -1,29 +1,18 @@
 // Dates a pass from all the dates on which it was saved.
-import time { Date, days_between }
+import time { Date }
 import ./airports { Offsets }
 import ./barcode { Pass }
 import ./plausible { is_reading }
 import ./readings { Reading }
 import ./verdict { Verdict }
-import ./wallet_rules { are_earliest_first, is_offered, is_ruled_out, is_saved_reading }
+import ./wallet_rules {
+  are_earliest_first, is_offered, is_ruled_out, is_saved_reading, is_shared, is_verdict_for,
+}
 
 // Today only decides whether a pass with one reading has expired.
 pub fn resolve(pass: Pass, offsets: Offsets, saved_dates: [Date], today: Date) -> Verdict {
   require saved_dates.size > 0
-  claim every dates: Reading {
-    result.offers(dates) == is_saved_reading(dates, pass, offsets, saved_dates)
-  }
-
-  claim if result is :uncertain(found) { found.size >= 2 and are_earliest_first(found) }
-  claim if result is :current(dates) { days_between(dates[dates.size - 1], today) <= 2 }
-  claim if result is :expired(dates) { days_between(dates[dates.size - 1], today) > 2 }
-
-  // With no reading, it has the reason that its latest saved date gives.
-  claim every latest in saved_dates {
-    if result is :undated(_) and every saved in saved_dates { saved <= latest } {
-      result == verdict.resolve(pass, offsets, latest)
-    }
-  }
+  claim is_verdict_for(result, pass, offsets, saved_dates, today)
 
   offers = offers_for(pass, offsets, saved_dates)
   if offers.is_empty() {
@@ -31,7 +20,7 @@ pub fn resolve(pass: Pass, offsets: Offsets, saved_dates: [Date], today: Date) -
     return verdict.resolve(pass, offsets, latest)
   }
 
-  spec pooled = offers.flat_map(found => found)
+  spec pooled = offers.flat_map(offer => offer)
   prove every one in pooled {
     every other in pooled {
       one.size > 0
@@ -42,7 +31,20 @@ pub fn resolve(pass: Pass, offsets: Offsets, saved_dates: [Date], today: Date) -
     wallet_rules.first_date_settles_the_rest(one, other, pass, offsets, saved_dates)
   }
 
-  verdict.of_readings(combine(offers), today)
+  found = combine(offers)
+
+  // What the offers share is what no saved date rules out.
+  prove every dates: Reading {
+    is_shared(dates, pass, offsets, saved_dates) == every offer in offers { offer.has(dates) }
+  }
+
+  // So these are the pass's readings, and there's at least one.
+  prove every dates: Reading {
+    found.has(dates) == is_saved_reading(dates, pass, offsets, saved_dates)
+  }
+
+  prove found.size > 0
+  verdict.of_readings(found, today)
 }
 
 // The readings that each saved date gives, leaving aside those that give none.
@@ -82,7 +84,7 @@ fn offers_for(pass: Pass, offsets: Offsets, saved_dates: [Date]) -> List<List<Re
 fn combine(offers: [List<Reading>]) -> List<Reading> {
   require offers.size > 0
   proved require are_earliest_first(offers[0])
-  spec all_readings = offers.flat_map(found => found)
+  spec all_readings = offers.flat_map(offer => offer)
   proved require every one in all_readings {
     every other in all_readings {
       one.size > 0

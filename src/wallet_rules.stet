@@ -1,12 +1,35 @@
 // The wallet's rules. The claims judge rescans.stet, next_flight.stet and wallet.stet by these
 // definitions, which share none of their code or constants.
-import time { Date }
+import time { Date, days_between }
 import ./airports { Offsets }
-import ./barcode { Flight, Pass }
+import ./barcode { Flight, Identity, Pass }
 import ./next_flight { NextFlight }
 import ./plausible { is_reading, midnight, with_offsets }
 import ./readings { Reading }
 import ./real_trips
+import ./verdict { Verdict }
+import ./wallet { Entry, Line }
+
+pub spec fn is_verdict_for(
+  judged: Verdict,
+  pass: Pass,
+  offsets: Offsets,
+  saved: [Date],
+  today: Date,
+) -> Bool {
+  every dates: Reading {
+    judged.offers(dates) == is_saved_reading(dates, pass, offsets, saved)
+  }
+    and match judged {
+      :current(dates) => dates.last() is some(last) and days_between(last, today) <= 2
+      :expired(dates) => dates.last() is some(last) and days_between(last, today) > 2
+      :uncertain(found) => found.size >= 2 and are_earliest_first(found)
+      :undated(_) => any latest in saved {
+        every other in saved { other <= latest }
+          and judged == verdict.resolve(pass, offsets, latest)
+      }
+    }
+}
 
 // A pass has the readings that its saved dates share, or if they share none, all of theirs.
 pub spec fn is_saved_reading(dates: Reading, pass: Pass, offsets: Offsets, saved: [Date]) -> Bool {
@@ -108,4 +131,58 @@ pub spec fn is_soonest(
         }
       }
     }
+}
+
+// Ties go by first line number.
+pub spec fn may_precede(above: Entry, below: Entry) -> Bool {
+  outranks(above, below)
+    or not outranks(below, above) and above.line_numbers[0] <= below.line_numbers[0]
+}
+
+spec fn outranks(one: Entry, other: Entry) -> Bool {
+  if one.next is some(next) {
+    return other.next is none or other.next is some(rival) and next.date < rival.date
+  }
+
+  :expired(other_dates) = other.judged else return false
+  :expired(dates) = one.judged else return other.next is none
+  other.next is none
+    and dates.last() is some(last)
+    and other_dates.last() is some(other_last)
+    and last > other_last
+}
+
+pub spec fn are_in_file_order(lines: [Line]) -> Bool {
+  every later in 0..lines.size {
+    every earlier in 0..later { lines[earlier].number < lines[later].number }
+  }
+}
+
+pub spec fn lines_of(identity: Identity, lines: [Line]) -> [Line] {
+  lines.filter(line => line.scan.identity == identity)
+}
+
+// The entry has these lines' numbers, and the verdict and next flight that their saved dates give.
+pub spec fn is_entry_for(entry: Entry, group: [Line], offsets: Offsets, today: Date) -> Bool {
+  group.size > 0
+    and entry.line_numbers == group.map(line => line.number)
+    and entry.pass == group[0].scan.pass
+    and is_verdict_for(entry.judged, entry.pass, offsets, group.map(line => line.scan.saved), today)
+    and is_soonest(entry.next, entry.pass.flights, entry.judged.readings(), offsets, today)
+    and if entry.next is not none { entry.judged is not :expired(_) }
+}
+
+pub proof fn number_is_in_its_own_group(line: Line, identity: Identity, lines: [Line]) {
+  require lines.has(line), are_in_file_order(lines)
+  claim lines_of(identity, lines).map(member => member.number).has(line.number)
+    == (line.scan.identity == identity)
+
+  spec group = lines_of(identity, lines)
+  spec numbers = group.map(member => member.number)
+  prove if line.scan.identity == identity { group.has(line) }
+  prove every at, member in group {
+    numbers[at] == member.number
+      and lines.has(member)
+      and if member.number == line.number { member == line }
+  }
 }
