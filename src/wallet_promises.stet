@@ -1,0 +1,120 @@
+// The wallet's rules in NOTES.md, as claims about what it tells its users.
+import time { Date }
+import ./airports { Offsets }
+import ./barcode { Pass }
+import ./plausible { is_reading }
+import ./readings { Reading }
+import ./rescans { resolve }
+import ./verdict { Verdict }
+import ./wallet { Line }
+import ./wallet_rules {
+  are_earliest_first, is_offered, is_ruled_out, is_saved_reading, is_verdict_for,
+}
+
+pub proof fn time_only_hides_a_pass(
+  pass: Pass,
+  offsets: Offsets,
+  saved: [Date],
+  today: Date,
+  later: Date,
+) {
+  require saved.size > 0, today <= later
+
+  spec before = resolve(pass, offsets, saved, today)
+  spec after = resolve(pass, offsets, saved, later)
+  claim after == before or before is :current(dates) and after == :expired(dates)
+
+  same_readings(before, after, pass, offsets, saved, saved, today, later)
+}
+
+// So shuffling a pass's lines, or repeating one, doesn't change its verdict.
+pub proof fn only_the_set_of_saved_dates_matters(
+  pass: Pass,
+  offsets: Offsets,
+  saved: [Date],
+  shuffled: [Date],
+  today: Date,
+) {
+  require saved.size > 0
+  require every date in saved { shuffled.has(date) }, every date in shuffled { saved.has(date) }
+
+  claim resolve(pass, offsets, shuffled, today) == resolve(pass, offsets, saved, today)
+
+  same_readings(
+    resolve(pass, offsets, saved, today),
+    resolve(pass, offsets, shuffled, today),
+    pass,
+    offsets,
+    saved,
+    shuffled,
+    today,
+    today,
+  )
+}
+
+// If each scan offers my true dates, then scanning again can never cost me my pass.
+pub proof fn a_flight_to_come_is_never_hidden(
+  pass: Pass,
+  offsets: Offsets,
+  saved: [Date],
+  today: Date,
+  dates: Reading,
+) {
+  require saved.size > 0, every scanned in saved { is_reading(dates, pass, offsets, scanned) }
+  require any date in dates { date.day_number() >= today.day_number() }
+
+  claim resolve(pass, offsets, saved, today).offers(dates)
+  claim resolve(pass, offsets, saved, today).is_visible()
+
+  prove is_reading(dates, pass, offsets, saved[0])
+  prove is_saved_reading(dates, pass, offsets, saved)
+}
+
+pub proof fn the_next_flight_is_at_the_top(lines: [Line], offsets: Offsets, today: Date) {
+  spec entries = wallet.list(lines, offsets, today)
+  claim every at, entry in entries {
+    if entry.next is some(next) {
+      entry.judged.is_visible()
+        and every above in entries[..at] { above.next is some(sooner) and sooner.date <= next.date }
+    }
+  }
+}
+
+proof fn same_readings(
+  one: Verdict,
+  other: Verdict,
+  pass: Pass,
+  offsets: Offsets,
+  saved: [Date],
+  shuffled: [Date],
+  today: Date,
+  later: Date,
+) {
+  require is_verdict_for(one, pass, offsets, saved, today)
+  require is_verdict_for(other, pass, offsets, shuffled, later)
+  require every date in saved { shuffled.has(date) }, every date in shuffled { saved.has(date) }
+  claim match one {
+    :current(dates) | :expired(dates) => other == :current(dates) or other == :expired(dates)
+    :uncertain(_) | :undated(_) => other == one
+  }
+
+  prove every dates: Reading {
+    is_offered(dates, pass, offsets, saved) == is_offered(dates, pass, offsets, shuffled)
+  }
+
+  prove every dates: Reading {
+    is_ruled_out(dates, pass, offsets, saved) == is_ruled_out(dates, pass, offsets, shuffled)
+  }
+
+  prove every dates: Reading { one.offers(dates) == other.offers(dates) }
+  prove if one is :uncertain(found) { other.offers(found[0]) and other.offers(found[1]) }
+  prove if other is :uncertain(found) { one.offers(found[0]) and one.offers(found[1]) }
+
+  if one is :uncertain(found) and other is :uncertain(also_found) {
+    same_members_sorted(
+      found,
+      also_found,
+      (a, b) => a.size > 0 and b.size > 0 and a[0].day_number() < b[0].day_number(),
+    )
+  }
+}
