@@ -2,7 +2,8 @@
 import ./barcode { Flight, Pass }
 import ./readings { Reading }
 import ./rows {
-  dates_cell, has_cells, reason_cell, resolve_cells, route_cell, spelled, status_cell, sweep_cells,
+  dates_cell, has_cells, lines_cell, next_date_cell, next_flight_cell, reason_cell, resolve_cells,
+  route_cell, spelled, status_cell, sweep_cells, wallet_cells,
 }
 import ./sweep { Span }
 import ./verdict { Reason, Verdict }
@@ -36,14 +37,29 @@ pub fn sweep_row(line_number: Int, pass: Pass, span: Span) -> Text {
 pub const wallet_header = "lines,flights,visible,status,dates,reason,next_flight,next_date\n"
 
 pub fn wallet_row(entry: Entry) -> Text {
-  Entry { line_numbers, pass, judged, next } = entry
-  lines = line_numbers.map(number => "{number}").join(" ")
-  next_cells = match next {
-    some(flight) => "{flight_text(pass.flights[flight.at])},{flight.date}"
-    none => ","
+  claim has_cells(result, wallet_cells(entry)) by {
+    spec cells = wallet_cells(entry)
+    prove result == cells.join(",") + "\n" by { unfold cells.join(",") 8 }
+    rows.wallet_cells_read_back(entry)
   }
 
-  "{lines},{route(pass)},{visible(judged)},{verdict_cells(judged)},{next_cells}\n"
+  lines = lines_text(entry.line_numbers)
+  judged = entry.judged
+  "{lines},{route(entry.pass)},{visible(judged)},{verdict_cells(judged)},{next_cells(entry)}\n"
+}
+
+fn lines_text(numbers: [Int]) -> Text {
+  claim result == lines_cell(numbers)
+
+  numbers.map(number => "{number}").join(" ")
+}
+
+// The cells next_flight and next_date.
+fn next_cells(entry: Entry) -> Text {
+  claim result == next_flight_cell(entry) + "," + next_date_cell(entry)
+
+  next = entry.next else return ","
+  "{flight_text(entry.pass.flights[next.at])},{next.date}"
 }
 
 fn route(pass: Pass) -> Text {

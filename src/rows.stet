@@ -4,6 +4,7 @@ import time { Date, date_text }
 import ./barcode { Pass }
 import ./sweep { Span }
 import ./verdict { Verdict }
+import ./wallet { Entry }
 
 // The row is one line with no quotes, which has just these cells.
 pub spec fn has_cells(row: [u8], cells: [[u8]]) -> Bool {
@@ -36,6 +37,33 @@ pub spec fn sweep_cells(line_number: Int, pass: Pass, span: Span) -> [[u8]] {
     dates_cell(judged),
     reason_cell(judged),
   ]
+}
+
+pub spec fn wallet_cells(entry: Entry) -> [[u8]] {
+  [
+    lines_cell(entry.line_numbers),
+    route_cell(entry.pass),
+    visible_cell(entry.judged),
+    status_cell(entry.judged),
+    dates_cell(entry.judged),
+    reason_cell(entry.judged),
+    next_flight_cell(entry),
+    next_date_cell(entry),
+  ]
+}
+
+pub spec fn lines_cell(numbers: [Int]) -> [u8] {
+  numbers.map(number => signed_decimal(number)).join(" ")
+}
+
+pub spec fn next_flight_cell(entry: Entry) -> [u8] {
+  next = entry.next else return ""
+  flight = entry.pass.flights.get(next.at) else return ""
+  flight.origin + "-" + flight.destination
+}
+
+pub spec fn next_date_cell(entry: Entry) -> [u8] {
+  if entry.next is some(next) { date_text(next.date) } else { "" }
 }
 
 spec fn visible_cell(judged: Verdict) -> [u8] {
@@ -95,6 +123,16 @@ pub proof fn sweep_cells_read_back(line_number: Int, pass: Pass, span: Span) {
 
   route_is_plain(pass)
   verdict_is_plain(span.mistake.correction)
+  plain_cells_read_back(cells)
+}
+
+pub proof fn wallet_cells_read_back(entry: Entry) {
+  spec cells = wallet_cells(entry)
+  claim has_cells(cells.join(",") + "\n", cells)
+
+  joined_is_plain(entry.line_numbers.map(number => signed_decimal(number)), " ")
+  route_is_plain(entry.pass)
+  verdict_is_plain(entry.judged)
   plain_cells_read_back(cells)
 }
 
