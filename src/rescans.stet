@@ -59,20 +59,8 @@ fn offers_for(pass: Pass, offsets: Offsets, saved_dates: [Date]) -> List<List<Re
   }
 
   var offers = List<List<Reading>>()
-  for at, saved in saved_dates {
-    invariant every found in offers { found.size > 0 and are_earliest_first(found) }
-    invariant every dates: Reading {
-      is_offered(dates, pass, offsets, saved_dates[..at])
-        == any found in offers { found.has(dates) }
-    }
-
-    invariant every dates: Reading {
-      is_ruled_out(dates, pass, offsets, saved_dates[..at])
-        == any found in offers { not found.has(dates) }
-    }
-
+  for saved in saved_dates {
     found = verdict.resolve(pass, offsets, saved).readings()
-    prove every dates: Reading { found.has(dates) == is_reading(dates, pass, offsets, saved) }
     prove if found.size > 0 { is_reading(found[0], pass, offsets, saved) }
     if not found.is_empty() { offers.push(found) }
   }

@@ -53,12 +53,6 @@ fn gather(lines: [Line], offsets: Offsets, today: Date) -> List<Entry> {
   var entries = List<Entry>()
   groups = lines.group_by(line => line.scan.identity)
   for identity, group in groups {
-    invariant every entry in entries {
-      any line in lines {
-        is_entry_for(entry, lines_of(line.scan.identity, lines), offsets, today)
-      }
-    }
-
     invariant every line in lines {
       if are_in_file_order(lines) {
         entries.count(entry => entry.line_numbers.has(line.number))

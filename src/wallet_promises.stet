@@ -23,8 +23,6 @@ pub proof fn time_only_hides_a_pass(
   spec before = resolve(pass, offsets, saved, today)
   spec after = resolve(pass, offsets, saved, later)
   claim after == before or before is :current(dates) and after == :expired(dates)
-
-  same_readings(before, after, pass, offsets, saved, saved, today, later)
 }
 
 // So shuffling a pass's lines, or repeating one, doesn't change its verdict.

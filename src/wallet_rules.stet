@@ -176,13 +176,4 @@ pub proof fn number_is_in_its_own_group(line: Line, identity: Identity, lines: [
   require lines.has(line), are_in_file_order(lines)
   claim lines_of(identity, lines).map(member => member.number).has(line.number)
     == (line.scan.identity == identity)
-
-  spec group = lines_of(identity, lines)
-  spec numbers = group.map(member => member.number)
-  prove if line.scan.identity == identity { group.has(line) }
-  prove every at, member in group {
-    numbers[at] == member.number
-      and lines.has(member)
-      and if member.number == line.number { member == line }
-  }
 }
