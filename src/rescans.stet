@@ -6,7 +6,8 @@ import ./plausible { is_reading }
 import ./readings { Reading }
 import ./verdict { Verdict }
 import ./wallet_rules {
-  are_earliest_first, is_offered, is_ruled_out, is_saved_reading, is_shared, is_verdict_for,
+  are_earliest_first, are_told_apart_by_first_date, is_offered, is_ruled_out, is_saved_reading,
+  is_shared, is_verdict_for,
 }
 
 // Today only decides whether a pass with one reading has expired.
@@ -22,11 +23,7 @@ pub fn resolve(pass: Pass, offsets: Offsets, saved_dates: [Date], today: Date) -
 
   spec pooled = offers.flat_map(offer => offer)
   prove every one in pooled {
-    every other in pooled {
-      one.size > 0
-        and other.size > 0
-        and if one[0].day_number() == other[0].day_number() { one == other }
-    }
+    every other in pooled { are_told_apart_by_first_date(one, other) }
   } by {
     wallet_rules.first_date_settles_the_rest(one, other, pass, offsets, saved_dates)
   }
@@ -74,11 +71,7 @@ fn combine(offers: [List<Reading>]) -> List<Reading> {
   proved require are_earliest_first(offers[0])
   spec all_readings = offers.flat_map(offer => offer)
   proved require every one in all_readings {
-    every other in all_readings {
-      one.size > 0
-        and other.size > 0
-        and if one[0].day_number() == other[0].day_number() { one == other }
-    }
+    every other in all_readings { are_told_apart_by_first_date(one, other) }
   }
 
   claim are_earliest_first(result)

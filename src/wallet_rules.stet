@@ -62,6 +62,12 @@ pub spec fn are_earliest_first(found: [Reading]) -> Bool {
   }
 }
 
+pub spec fn are_told_apart_by_first_date(one: Reading, other: Reading) -> Bool {
+  one.size > 0
+    and other.size > 0
+    and if one[0].day_number() == other[0].day_number() { one == other }
+}
+
 // Two readings of a pass that begin on the same date are the same, whenever it was saved.
 pub proof fn first_date_settles_the_rest(
   one: Reading,
@@ -71,8 +77,7 @@ pub proof fn first_date_settles_the_rest(
   saved: [Date],
 ) {
   require is_offered(one, pass, offsets, saved), is_offered(other, pass, offsets, saved)
-  claim one.size == pass.flights.size and other.size == pass.flights.size
-  claim if one[0].day_number() == other[0].day_number() { one == other }
+  claim are_told_apart_by_first_date(one, other)
 
   prove every at in 0..one.size {
     if one[0] == other[0] { one[at] == other[at] }
