@@ -6,6 +6,7 @@ import ./samples { barcode_for, barcode_of, issued_on, offset_text, on }
 import ./wallet_model
 
 const sample_passes: [u8] = embed "../samples/passes.txt"
+const sample_saved: [u8] = embed "../samples/saved.txt"
 const sample_airports: [u8] = embed "../samples/airports.csv"
 
 fn with_samples(scene: fn()) {
@@ -626,6 +627,23 @@ test "a wallet reports its damaged lines, and lists the rest" with scenarios {
 
       """
     expect run_wallet_on(lines, "2026-12-20") == CommandResult { exit_code: 1, stdout, stderr }
+  })
+}
+
+test "wallet lists the README's sample" with scenarios {
+  with_samples(() => {
+    write_file("saved", sample_saved)
+    stdout = """
+      lines,flights,visible,status,dates,reason,next_flight,next_date
+      4,LHR-DXB DXB-DEL,yes,current,2026-12-31 2027-01-01,,DXB-DEL,2027-01-01
+      2 5,LHR-JFK,yes,current,2027-01-05,,LHR-JFK,2027-01-05
+      3,DEL-LHR,yes,uncertain,2026-06-19 or 2027-06-19,,DEL-LHR,2027-06-19
+      6,JFK-LAX,yes,undated,,no plausible dates,,
+      1,LHR-DEL,no,expired,2025-12-21,,,
+
+      """
+    expect run_command("wallet saved --airports airports --today 2027-01-01")
+      == CommandResult { stdout }
   })
 }
 
