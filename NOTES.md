@@ -1,7 +1,7 @@
 # Notes
 
 ## Open questions
-- **Should a wallet hide a long trip that was first saved over 270 days early, even after it's scanned again the day before?** Take flights on days 272 and 107, with no issue date, saved on 2026-01-01 and again on 2026-09-28. The second scan offers the true trip, from 2026-09-29, but also the year before's, which is the only one that the first scan offers. I keep just the shared reading, as the ticket says, so the pass stays hidden on the day of its first flight, though `resolve` would show it.
+- **Should `--keep 0` hide a pass whose last flight may not have left yet?** Today is in UTC, so March 11 begins at 19:00 on March 10 in New York. The ticket's count of days would then hide the pass for that evening's flight from JFK, which is still its next flight. That breaks rules 4 and 11, so I keep those: a pass stays `current` while it has a next flight. This only matters with `--keep 0`, for one day, when the last flight leaves an airport that's behind UTC.
 
 ## Rules that always hold
 1. Day 366 is never placed in a year that lacks it, and every date has the day number that's in the barcode.
@@ -16,6 +16,8 @@
 10. In a wallet, as today moves on, my pass's dates never change, and once it's hidden it never comes back, unless I scan it again.
 11. A pass with a next flight is always visible, and never listed below one whose next flight is later or that has none.
 12. Every readable line of a wallet is in exactly one row, and shuffling the lines changes nothing but line numbers and the order of ties.
+13. A larger `--keep` never hides a pass that a smaller one shows.
+14. `--keep` never changes my pass's dates.
 
 In a wallet, a pass's plausible readings are those that all its lines share, leaving aside lines that have none. If they share none, it has every reading that any of them has.
 
@@ -26,7 +28,7 @@ In a wallet, a pass's plausible readings are those that all its lines share, lea
 - A pass is undated if its issue date is day 366 of a year that lacks it, or is more than two days after the scan date.
 - A pass is undated if any flight leaves an airport that has no offset. The last destination needs none. If its issue date is at fault too, that's the reason given.
 - The new version is the judge of "wrongly hidden": a pass is wrongly hidden if the old function hides it and the new version shows it.
-- The old function goes by the last flight, and keeps a pass for two days after it. The new version keeps those two days, so that a sweep shows only mistakes about the year.
+- The old function goes by the last flight, and keeps a pass for two days after it. `resolve` and `sweep` keep those two days, so that a sweep shows only mistakes about the year. A wallet keeps a pass for `--keep` days, from 0 to 365, and for two unless that's given.
 - A sweep is fast enough as it is, asking the old function about each pass on each scan date.
 - A sweep lists uncertain and undated passes too, but skips scan dates more than two days before the issue date. It exits with 0 whether or not it lists any.
 - A sweep judges each scan date afresh, so a pass with no issue date can be listed for each year in the range.

@@ -51,7 +51,7 @@ test "a pass with no reading has the reason of its latest saved date, whatever t
 }
 
 test "a long trip that's saved over 270 days early stays hidden after another scan" {
-  // NOTES.md has this as an open question.
+  // README.md has this as a limit.
   pass = barcode.parse(barcode_of([("LHRJFK", 272), ("LHRDEL", 107)]))
   expect resolve(pass, world, [on("2026-01-01"), on("2026-09-28")], on("2026-09-29"))
     == :expired([on("2025-09-29"), on("2026-04-17")])
