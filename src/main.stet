@@ -104,7 +104,9 @@ fn run_wallet(saved: cli.FileOrDash, options: Wallet) -> u8 {
 
   io.with_stdout(print => {
     print(report.wallet_header)
-    for entry in wallet.list(lines, offsets, today) { print(report.wallet_row(entry)) }
+    for entry in wallet.list(lines, offsets, today, verdict.usual_days_kept) {
+      print(report.wallet_row(entry))
+    }
   })
 
   exit_code

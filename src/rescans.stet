@@ -2,18 +2,25 @@
 import time { Date }
 import ./airports { Offsets }
 import ./barcode { Pass }
+import ./next_flight
 import ./plausible { is_reading }
 import ./readings { Reading }
-import ./verdict { Verdict }
+import ./verdict { DaysKept, Verdict }
 import ./wallet_rules {
   are_earliest_first, are_told_apart_by_first_date, is_offered, is_ruled_out, is_saved_reading,
   is_shared, is_verdict_for,
 }
 
-// Today only decides whether a pass with one reading has expired.
-pub fn resolve(pass: Pass, offsets: Offsets, saved_dates: [Date], today: Date) -> Verdict {
+// Today and keep only decide whether a pass with one reading has expired.
+pub fn resolve(
+  pass: Pass,
+  offsets: Offsets,
+  saved_dates: [Date],
+  today: Date,
+  keep: DaysKept,
+) -> Verdict {
   require saved_dates.size > 0
-  claim is_verdict_for(result, pass, offsets, saved_dates, today)
+  claim is_verdict_for(result, pass, offsets, saved_dates, today, keep)
 
   offers = offers_for(pass, offsets, saved_dates)
   if offers.is_empty() {
@@ -41,7 +48,15 @@ pub fn resolve(pass: Pass, offsets: Offsets, saved_dates: [Date], today: Date) -
   }
 
   prove found.size > 0
-  verdict.of_readings(found, today)
+  judged = verdict.of_readings(found, today, keep)
+
+  // Today is in UTC, so yesterday's flight may be yet to leave an airport that's behind it.
+  if judged is :expired(dates)
+      and next_flight.in_reading(pass.flights, dates, offsets, today) is not none {
+    return :current(dates)
+  }
+
+  judged
 }
 
 // The readings that each saved date gives, leaving aside those that give none.

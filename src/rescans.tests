@@ -1,12 +1,13 @@
 import ./samples { barcode_of, on }
 
-const world: Offsets = Map.of_pairs([("LHR", 0)])
+const world: Offsets =
+  Map.of_pairs([("LHR", 0), ("JFK", -300), ("DEL", 330), ("AKL", 780), ("HNL", -600)])
 
 // The order of the saved dates mustn't matter, so this tries them both ways round.
 fn judge(day: Int, saved: [Str], today: Str, issued: Str? = none) -> Verdict {
   pass = barcode.parse(barcode_of([("LHRJFK", day)], issued))
-  judged = resolve(pass, world, saved.map(on), on(today))
-  expect resolve(pass, world, saved.reversed().map(on), on(today)) == judged
+  judged = resolve(pass, world, saved.map(on), on(today), 2)
+  expect resolve(pass, world, saved.reversed().map(on), on(today), 2) == judged
   judged
 }
 
@@ -53,7 +54,39 @@ test "a pass with no reading has the reason of its latest saved date, whatever t
 test "a long trip that's saved over 270 days early stays hidden after another scan" {
   // README.md has this as a limit.
   pass = barcode.parse(barcode_of([("LHRJFK", 272), ("LHRDEL", 107)]))
-  expect resolve(pass, world, [on("2026-01-01"), on("2026-09-28")], on("2026-09-29"))
+  expect resolve(pass, world, [on("2026-01-01"), on("2026-09-28")], on("2026-09-29"), 2)
     == :expired([on("2025-09-29"), on("2026-04-17")])
   expect verdict.resolve(pass, world, on("2026-09-28")).is_visible()
+}
+
+// The last day on which a pass that's saved on 2027-03-01 is shown.
+fn last_shown(flights: [(Str, Int)], keep: DaysKept) -> Date {
+  pass = barcode.parse(barcode_of(flights))
+  saved = on("2027-03-01")
+  var today = saved
+  loop {
+    tomorrow = today.plus_days(1) else panic("the pass is hidden at last")
+    if resolve(pass, world, [saved], tomorrow, keep) is :expired(_) { return today }
+    today = tomorrow
+  }
+}
+
+test "a used pass is kept for the days that are asked for" {
+  expect last_shown([(each("LHRJFK", "DELLHR"), 69)], 0) == on("2027-03-10")
+
+  route = each("LHRJFK", "DELLHR", "JFKLHR")
+  expect last_shown([(route, 69)], 1) == on("2027-03-11")
+  expect last_shown([(route, 69)], 30) == on("2027-04-09")
+  expect last_shown([(route, 69)], 365) == on("2028-03-09")
+}
+
+test "a pass that's kept for no days is still shown while its last flight may be yet to leave" {
+  expect last_shown([("JFKLHR", 69)], 0) == on("2027-03-11")
+  expect last_shown([("LHRJFK", 69), ("JFKLAX", 69)], 0) == on("2027-03-11")
+  expect last_shown([("JFKLHR", 69), ("LHRDEL", 69)], 0) == on("2027-03-10")
+}
+
+test "the days are counted from the last flight, even if an earlier one has a later date" {
+  expect last_shown([("AKLHNL", 70), ("HNLLAX", 69)], each(0, 1)) == on("2027-03-11")
+  expect last_shown([("AKLLHR", 70), ("LHRDEL", 69)], 0) == on("2027-03-10")
 }

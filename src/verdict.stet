@@ -13,8 +13,11 @@ pub type Verdict = current(Reading) | expired(Reading) | uncertain(List<Reading>
 
 pub type Reason = no_offset(Airport) | no_such_issue_date | issued_after_scan | no_plausible_dates
 
+// How long a pass is shown after its last flight.
+pub type DaysKept = Int where 0 <= it <= 365
+
 // Two days outlast a long flight, in whatever time zone the pass is scanned.
-const days_kept = 2
+pub const usual_days_kept = 2
 
 pub fn Verdict.is_visible(self) -> Bool {
   claim result == (self is not :expired(_))
@@ -118,14 +121,14 @@ fn weigh(legs: [Leg], anchor: Anchor, scanned: Date) -> Verdict {
   claim every dates: Reading { result.offers(dates) == is_plausible(dates, legs, anchor) }
   claim if result is :uncertain(found) { are_earliest_first(found) }
 
-  of_readings(readings.find(legs, anchor), scanned)
+  of_readings(readings.find(legs, anchor), scanned, usual_days_kept)
 }
 
 // The verdict on a pass that has just these readings.
-pub fn of_readings(take found: List<Reading>, today: Date) -> Verdict {
+pub fn of_readings(take found: List<Reading>, today: Date, keep: DaysKept) -> Verdict {
   match found {
     [] => :undated(:no_plausible_dates)
-    [dates] if days_between(dates[dates.size - 1], today) > days_kept => :expired(dates)
+    [dates] if days_between(dates[dates.size - 1], today) > keep => :expired(dates)
     [dates] => :current(dates)
     else => :uncertain(found)
   }

@@ -4,7 +4,7 @@ import ./airports { Offsets }
 import ./barcode { Pass, Scan }
 import ./next_flight { NextFlight }
 import ./rescans
-import ./verdict { Verdict }
+import ./verdict { DaysKept, Verdict }
 import ./wallet_rules { are_in_file_order, is_entry_for, lines_of, may_precede }
 
 pub data Line { number: Int, scan: Scan }
@@ -14,11 +14,11 @@ pub data Entry { line_numbers: List<Int>, pass: Pass, judged: Verdict, next: Nex
   where line_numbers.size > 0
 
 // The lines are in the file's order.
-pub fn list(lines: [Line], offsets: Offsets, today: Date) -> List<Entry> {
+pub fn list(lines: [Line], offsets: Offsets, today: Date, keep: DaysKept) -> List<Entry> {
   // Each entry is made from all the lines that have one barcode, and each line is in just one.
   claim every entry in result {
     any line in lines {
-      is_entry_for(entry, lines_of(line.scan.identity, lines), offsets, today)
+      is_entry_for(entry, lines_of(line.scan.identity, lines), offsets, today, keep)
     }
   }
 
@@ -32,15 +32,15 @@ pub fn list(lines: [Line], offsets: Offsets, today: Date) -> List<Entry> {
     every above in 0..below { may_precede(result[above], result[below]) }
   }
 
-  var entries = gather(lines, offsets, today)
+  var entries = gather(lines, offsets, today, keep)
   entries.sort_by(entry => (rank(entry), entry.line_numbers[0]))
   entries
 }
 
-fn gather(lines: [Line], offsets: Offsets, today: Date) -> List<Entry> {
+fn gather(lines: [Line], offsets: Offsets, today: Date, keep: DaysKept) -> List<Entry> {
   claim every entry in result {
     any line in lines {
-      is_entry_for(entry, lines_of(line.scan.identity, lines), offsets, today)
+      is_entry_for(entry, lines_of(line.scan.identity, lines), offsets, today, keep)
     }
   }
 
@@ -70,18 +70,18 @@ fn gather(lines: [Line], offsets: Offsets, today: Date) -> List<Entry> {
       wallet_rules.number_is_in_its_own_group(line, identity, lines)
     }
 
-    entries.push(entry_for(group, offsets, today))
+    entries.push(entry_for(group, offsets, today, keep))
   }
 
   entries
 }
 
-fn entry_for(group: [Line], offsets: Offsets, today: Date) -> Entry {
+fn entry_for(group: [Line], offsets: Offsets, today: Date, keep: DaysKept) -> Entry {
   require group.size > 0
-  claim is_entry_for(result, group, offsets, today)
+  claim is_entry_for(result, group, offsets, today, keep)
 
   pass = group[0].scan.pass
-  judged = rescans.resolve(pass, offsets, group.map(line => line.scan.saved), today)
+  judged = rescans.resolve(pass, offsets, group.map(line => line.scan.saved), today, keep)
   next = next_flight.find(pass.flights, judged.readings(), offsets, today)
   Entry { line_numbers: group.map(line => line.number), pass, judged, next }
 }

@@ -9,7 +9,7 @@ fn order(barcodes: [Text]) -> Text {
     scan: barcode.parse_scan("2026-12-20,{barcodes[at]}"),
   })
 
-  list(lines, world, on("2026-12-20")).map(entry => "{entry.line_numbers}").join(" ")
+  list(lines, world, on("2026-12-20"), 2).map(entry => "{entry.line_numbers}").join(" ")
 }
 
 fn from_london(day: Int, name: Str = "DOE") -> Text {

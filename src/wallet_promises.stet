@@ -5,10 +5,10 @@ import ./barcode { Pass }
 import ./plausible { is_reading }
 import ./readings { Reading }
 import ./rescans { resolve }
-import ./verdict { Verdict }
+import ./verdict { DaysKept, Verdict }
 import ./wallet { Line }
 import ./wallet_rules {
-  are_earliest_first, is_offered, is_ruled_out, is_saved_reading, is_verdict_for,
+  are_earliest_first, is_gone, is_offered, is_ruled_out, is_saved_reading, is_verdict_for,
 }
 
 pub proof fn time_only_hides_a_pass(
@@ -17,11 +17,12 @@ pub proof fn time_only_hides_a_pass(
   saved: [Date],
   today: Date,
   later: Date,
+  keep: DaysKept,
 ) {
   require saved.size > 0, today <= later
 
-  spec before = resolve(pass, offsets, saved, today)
-  spec after = resolve(pass, offsets, saved, later)
+  spec before = resolve(pass, offsets, saved, today, keep)
+  spec after = resolve(pass, offsets, saved, later, keep)
   claim after == before or before is :current(dates) and after == :expired(dates)
 }
 
@@ -32,21 +33,23 @@ pub proof fn only_the_set_of_saved_dates_matters(
   saved: [Date],
   shuffled: [Date],
   today: Date,
+  keep: DaysKept,
 ) {
   require saved.size > 0
   require every date in saved { shuffled.has(date) }, every date in shuffled { saved.has(date) }
 
-  claim resolve(pass, offsets, shuffled, today) == resolve(pass, offsets, saved, today)
+  claim resolve(pass, offsets, shuffled, today, keep) == resolve(pass, offsets, saved, today, keep)
 
   same_readings(
-    resolve(pass, offsets, saved, today),
-    resolve(pass, offsets, shuffled, today),
+    resolve(pass, offsets, saved, today, keep),
+    resolve(pass, offsets, shuffled, today, keep),
     pass,
     offsets,
     saved,
     shuffled,
     today,
     today,
+    keep,
   )
 }
 
@@ -56,20 +59,29 @@ pub proof fn a_flight_to_come_is_never_hidden(
   offsets: Offsets,
   saved: [Date],
   today: Date,
+  keep: DaysKept,
   dates: Reading,
 ) {
   require saved.size > 0, every scanned in saved { is_reading(dates, pass, offsets, scanned) }
-  require any date in dates { date.day_number() >= today.day_number() }
 
-  claim resolve(pass, offsets, saved, today).offers(dates)
-  claim resolve(pass, offsets, saved, today).is_visible()
+  // Over the date line, a flight that's gone can have today's date, so that alone needs two days.
+  require any at in 0..dates.size { not is_gone(at, dates, pass.flights, offsets, today) }
+    or keep >= 2 and any date in dates { date.day_number() >= today.day_number() }
+
+  claim resolve(pass, offsets, saved, today, keep).offers(dates)
+  claim resolve(pass, offsets, saved, today, keep).is_visible()
 
   prove is_reading(dates, pass, offsets, saved[0])
   prove is_saved_reading(dates, pass, offsets, saved)
 }
 
-pub proof fn the_next_flight_is_at_the_top(lines: [Line], offsets: Offsets, today: Date) {
-  spec entries = wallet.list(lines, offsets, today)
+pub proof fn the_next_flight_is_at_the_top(
+  lines: [Line],
+  offsets: Offsets,
+  today: Date,
+  keep: DaysKept,
+) {
+  spec entries = wallet.list(lines, offsets, today, keep)
   claim every at, entry in entries {
     if entry.next is some(next) {
       entry.judged.is_visible()
@@ -87,9 +99,10 @@ proof fn same_readings(
   shuffled: [Date],
   today: Date,
   later: Date,
+  keep: DaysKept,
 ) {
-  require is_verdict_for(one, pass, offsets, saved, today)
-  require is_verdict_for(other, pass, offsets, shuffled, later)
+  require is_verdict_for(one, pass, offsets, saved, today, keep)
+  require is_verdict_for(other, pass, offsets, shuffled, later, keep)
   require every date in saved { shuffled.has(date) }, every date in shuffled { saved.has(date) }
   claim match one {
     :current(dates) | :expired(dates) => other == :current(dates) or other == :expired(dates)

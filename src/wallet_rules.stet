@@ -16,19 +16,34 @@ pub spec fn is_verdict_for(
   offsets: Offsets,
   saved: [Date],
   today: Date,
+  keep: Int,
 ) -> Bool {
   every dates: Reading {
     judged.offers(dates) == is_saved_reading(dates, pass, offsets, saved)
   }
     and match judged {
-      :current(dates) => dates.last() is some(last) and days_between(last, today) <= 2
-      :expired(dates) => dates.last() is some(last) and days_between(last, today) > 2
+      :current(dates) =>
+        dates.size > 0 and not has_expired(dates, pass.flights, offsets, today, keep)
+      :expired(dates) => has_expired(dates, pass.flights, offsets, today, keep)
       :uncertain(found) => found.size >= 2 and are_earliest_first(found)
       :undated(_) => any latest in saved {
         every other in saved { other <= latest }
           and judged == verdict.resolve(pass, offsets, latest)
       }
     }
+}
+
+// The last flight is gone, and was more than `keep` days ago.
+spec fn has_expired(
+  dates: [Date],
+  flights: [Flight],
+  offsets: Offsets,
+  today: Date,
+  keep: Int,
+) -> Bool {
+  dates.last() is some(last)
+    and days_between(last, today) > keep
+    and is_gone(dates.size - 1, dates, flights, offsets, today)
 }
 
 // A pass has the readings that its saved dates share, or if they share none, all of theirs.
@@ -168,11 +183,24 @@ pub spec fn lines_of(identity: Identity, lines: [Line]) -> [Line] {
 }
 
 // The entry has these lines' numbers, and the verdict and next flight that their saved dates give.
-pub spec fn is_entry_for(entry: Entry, group: [Line], offsets: Offsets, today: Date) -> Bool {
+pub spec fn is_entry_for(
+  entry: Entry,
+  group: [Line],
+  offsets: Offsets,
+  today: Date,
+  keep: Int,
+) -> Bool {
   group.size > 0
     and entry.line_numbers == group.map(line => line.number)
     and entry.pass == group[0].scan.pass
-    and is_verdict_for(entry.judged, entry.pass, offsets, group.map(line => line.scan.saved), today)
+    and is_verdict_for(
+      entry.judged,
+      entry.pass,
+      offsets,
+      group.map(line => line.scan.saved),
+      today,
+      keep,
+    )
     and is_soonest(entry.next, entry.pass.flights, entry.judged.readings(), offsets, today)
     and if entry.next is not none { entry.judged is not :expired(_) }
 }
