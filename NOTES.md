@@ -41,3 +41,4 @@ In a wallet, a pass's plausible readings are those that all its lines share, lea
 - A wallet's line begins with exactly YYYY-MM-DD and a comma, with no spaces around them. If it doesn't, that's the fault given, whatever follows. A date and a comma with nothing after them is a barcode that's cut short, and not a blank line.
 - Only trailing spaces are ignored when a wallet compares barcodes. A trailing tab, another seat or another signature makes a separate pass.
 - A line that's saved after today counts like any other. A damaged line has no part in any pass's dates.
+- The number after `--keep` may have a sign or leading zeros, so +7 and 007 are both 7.

@@ -6,7 +6,7 @@ import ./airports { Offsets }
 import ./barcode { Pass }
 import ./report
 import ./sweep
-import ./verdict
+import ./verdict { DaysKept, usual_days_kept }
 import ./wallet
 
 // Works out the years of boarding passes. PASSES has a barcode on each line. In SAVED, each follows
@@ -28,14 +28,15 @@ data Sweep {
 } where from <= to, "--from is after --to"
 
 data Wallet {
-  airports: cli.File,  // CSV with the columns airport and offset, as in DEL,+05:30
-  today: Date?,        // today's date, as YYYY-MM-DD (default: today, in UTC)
+  airports: cli.File,                // CSV with the columns airport and offset, as in DEL,+05:30
+  today: Date?,                      // today's date, as YYYY-MM-DD (default: today, in UTC)
+  keep: DaysKept = usual_days_kept,  // days to show a pass after its last flight
 }
 
 Command is cli.Cli
 Resolve is cli.Cli { scanned as "--scanned DATE" }
 Sweep is cli.Cli { from as "--from DATE", to as "--to DATE" }
-Wallet is cli.Cli { today as "--today DATE" }
+Wallet is cli.Cli { today as "--today DATE", keep as "--keep DAYS" }
 
 const bad_barcode_code: u8 = 1
 const bad_file_code: u8 = 2
@@ -104,7 +105,7 @@ fn run_wallet(saved: cli.FileOrDash, options: Wallet) -> u8 {
 
   io.with_stdout(print => {
     print(report.wallet_header)
-    for entry in wallet.list(lines, offsets, today, verdict.usual_days_kept) {
+    for entry in wallet.list(lines, offsets, today, options.keep) {
       print(report.wallet_row(entry))
     }
   })

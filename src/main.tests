@@ -455,8 +455,12 @@ test "nothing that a wallet prints depends on who's flying" (
   })
 }
 
-fn run_wallet_on(lines: [Str], today: Str) -> CommandResult {
-  run_command("wallet - --airports airports --today {today}", input: lines.join("\n") + "\n")
+fn run_wallet_on(lines: [Str], today: Str, keep: Str? = none) -> CommandResult {
+  option = if keep is some(days) { " --keep {days}" } else { "" }
+  run_command(
+    "wallet - --airports airports --today {today}{option}",
+    input: lines.join("\n") + "\n",
+  )
 }
 
 test "a wallet dates each pass from the day that it was saved" with scenarios {
@@ -677,6 +681,161 @@ test "a bad file or date stops a wallet before it prints" with scenarios {
   })
 }
 
+test "--keep 0 hides yesterday's pass" with scenarios {
+  with_samples(() => {
+    lines = [
+      "2027-03-08,M1DOE/JANE            EABC123 DXBLHRXY 0123 068Y012A0034 100",
+      "2027-03-09,M1DOE/JANE            EABC123 LHRDELXY 0123 069Y012A0034 100",
+      "2027-03-10,M1DOE/JANE            EABC123 DELDXBXY 0123 070Y012A0034 100",
+    ]
+    stdout = """
+      lines,flights,visible,status,dates,reason,next_flight,next_date
+      3,DEL-DXB,yes,current,2027-03-11,,DEL-DXB,2027-03-11
+      2,LHR-DEL,no,expired,2027-03-10,,,
+      1,DXB-LHR,no,expired,2027-03-09,,,
+
+      """
+    expect run_wallet_on(lines, "2027-03-11", keep: "0") == CommandResult { stdout }
+  })
+}
+
+test "a used pass that's still kept goes among the other visible ones" with scenarios {
+  with_samples(() => {
+    lines = [
+      "2027-03-08,M1DOE/JANE            EABC123 JFKLHRXY 0123 068Y012A0034 100",
+      "2027-03-09,M1DOE/JANE            EABC123 LHRDELXY 0123 069Y012A0034 100",
+      "2027-03-31,M1DOE/JANE            EABC123 DELLHRXY 0123 091Y012A0034 100",
+      "2027-04-08,M1DOE/JANE            EABC123 LHRJFKXY 0123 100Y012A0034 100",
+    ]
+    stdout = """
+      lines,flights,visible,status,dates,reason,next_flight,next_date
+      4,LHR-JFK,yes,current,2027-04-10,,LHR-JFK,2027-04-10
+      2,LHR-DEL,yes,current,2027-03-10,,,
+      3,DEL-LHR,yes,current,2027-04-01,,,
+      1,JFK-LHR,no,expired,2027-03-09,,,
+
+      """
+    expect run_wallet_on(lines, "2027-04-09", keep: "30") == CommandResult { stdout }
+  })
+}
+
+test "--keep counts from a pass's last flight" with scenarios {
+  with_samples(() => {
+    lines = [
+      "2026-12-19,M2DOE/JANE            EABC123 LHRDXBXY 0123 354Y012A0034 100ABC123 DXBLHRXY 0123 365Y012A0034 100",
+      "2026-12-19,M2DOE/JANE            EABC123 LHRDELXY 0123 354Y012A0034 100ABC123 DELLHRXY 0123 001Y012A0034 100",
+    ]
+    stdout = """
+      lines,flights,visible,status,dates,reason,next_flight,next_date
+      2,LHR-DEL DEL-LHR,yes,current,2026-12-20 2027-01-01,,,
+      1,LHR-DXB DXB-LHR,no,expired,2026-12-20 2026-12-31,,,
+
+      """
+    expect run_wallet_on(lines, "2027-01-02", keep: "1") == CommandResult { stdout }
+  })
+}
+
+test "--keep doesn't affect uncertain or undated passes" with scenarios {
+  with_samples(() => {
+    lines = [
+      "2027-07-29,M1DOE/JANE            EABC123 LHRDXBXY 0123 211Y012A0034 100",
+      "2026-12-20,M1DOE/JANE            EABC123 DELLHRXY 0123 170Y012A0034 100",
+      "2027-01-04,M1DOE/JANE            EABC123 CDGLHRXY 0123 005Y012A0034 100",
+    ]
+    stdout = """
+      lines,flights,visible,status,dates,reason,next_flight,next_date
+      2,DEL-LHR,yes,uncertain,2026-06-19 or 2027-06-19,,,
+      3,CDG-LHR,yes,undated,,no offset for CDG,,
+      1,LHR-DXB,no,expired,2027-07-30,,,
+
+      """
+    expect run_wallet_on(lines, "2027-08-01", keep: "0") == CommandResult { stdout }
+  })
+}
+
+test "--keep 365 counts days, and not a year" with scenarios {
+  with_samples(() => {
+    lines = [
+      "2027-02-27,M1DOE/JANE            EABC123 LHRDXBXY 0123 059Y012A0034 100",
+      "2027-02-28,M1DOE/JANE            EABC123 DXBLHRXY 0123 060Y012A0034 100",
+      "2027-03-20,M1DOE/JANE            EABC123 DXBLHRXY 0123 060Y012A0034 100",
+    ]
+    stdout = """
+      lines,flights,visible,status,dates,reason,next_flight,next_date
+      2 3,DXB-LHR,yes,current,2027-03-01,,,
+      1,LHR-DXB,no,expired,2027-02-28,,,
+
+      """
+    expect run_wallet_on(lines, "2028-02-29", keep: "365") == CommandResult { stdout }
+  })
+}
+
+test "--keep 2 is the same as leaving it out" with scenarios {
+  with_samples(() => {
+    lines = [
+      "2027-03-08,M1DOE/JANE            EABC123 DXBLHRXY 0123 068Y012A0034 100",
+      "2027-03-09,M1DOE/JANE            EABC123 LHRDELXY 0123 069Y012A0034 100",
+    ]
+    stdout = """
+      lines,flights,visible,status,dates,reason,next_flight,next_date
+      2,LHR-DEL,yes,current,2027-03-10,,,
+      1,DXB-LHR,no,expired,2027-03-09,,,
+
+      """
+    expect run_wallet_on(lines, "2027-03-12", keep: "2") == CommandResult { stdout }
+    expect run_wallet_on(lines, "2027-03-12") == CommandResult { stdout }
+  })
+}
+
+test "--keep 0 doesn't hide tonight's flight from New York when the day ends in UTC"
+    with scenarios {
+  with_samples(() => {
+    lines = [
+      "2027-03-09,M1DOE/JANE            EABC123 LHRJFKXY 0123 069Y012A0034 100",
+      "2027-03-09,M1DOE/JANE            EABC123 JFKLAXXY 0123 069Y012A0034 100",
+      "2027-03-09,M1DOE/JANE            EABC123 JFKLHRXY 0123 068Y012A0034 100",
+    ]
+    stdout = """
+      lines,flights,visible,status,dates,reason,next_flight,next_date
+      2,JFK-LAX,yes,current,2027-03-10,,JFK-LAX,2027-03-10
+      1,LHR-JFK,no,expired,2027-03-10,,,
+      3,JFK-LHR,no,expired,2027-03-09,,,
+
+      """
+    expect run_wallet_on(lines, "2027-03-11", keep: "0") == CommandResult { stdout }
+  })
+}
+
+test "--keep takes only a whole number from 0 to 365" with scenarios {
+  with_samples(() => {
+    line = "2027-03-09,M1DOE/JANE            EABC123 LHRJFKXY 0123 069Y012A0034 100"
+    for days in [
+      "366", "1.5", "-1", "two", "2d", "1e2", "0x10", "1_0", "18446744073709551618", "",
+    ] {
+      refusal = run_wallet_on([line], "2027-03-11", keep: days)
+      expect refusal.exit_code == 2 and refusal.stdout == "" and refusal.stderr.contains("--keep")
+    }
+  })
+}
+
+test "--keep may have a sign or leading zeros" with scenarios {
+  with_samples(() => {
+    line = "2027-03-09,M1DOE/JANE            EABC123 LHRJFKXY 0123 069Y012A0034 100"
+    stdout = "{report.wallet_header}1,LHR-JFK,yes,current,2027-03-10,,,\n"
+    expect run_wallet_on([line], "2027-03-20", keep: each("+10", "010")) == CommandResult { stdout }
+  })
+}
+
+test "only wallet takes --keep, and its help shows it" with scenarios {
+  with_samples(() => {
+    expect run_command("wallet --help").stdout.contains("--keep DAYS")
+    for command in ["resolve", "sweep --from 2027-01-01 --to 2027-01-01"] {
+      refusal = run_command("{command} passes --airports airports --keep 2")
+      expect refusal.exit_code == 2 and refusal.stdout == "" and refusal.stderr.contains("--keep")
+    }
+  })
+}
+
 // These reach other years often, and also land within a day or two of a flight.
 type Seasons = Int where -5 <= it <= 5
 type FewDays = Int where -3 <= it <= 3
@@ -713,6 +872,7 @@ test "a wallet agrees with a plain model, as time passes and with its lines shuf
   akl: airports.Offset,
   hnl: airports.Offset?,
   todays: [When; 2],
+  keep: DaysKept,
   seed: u64,
 ) with scenarios {
   var offsets: Offsets = Map.of_pairs([("LHR", 0), ("AKL", akl)])
@@ -722,9 +882,12 @@ test "a wallet agrees with a plain model, as time passes and with its lines shuf
     table_rows = offsets.map((airport, offset) => "{airport},{offset_text(offset)}\n")
     write_file("airports", "airport,offset\n{table_rows.join("")}")
     for today in todays {
-      stdout = wallet_model.table_for(lines, offsets, today.date())
-      command = "wallet - --airports airports --today {today.date()}"
-      expect run_command(command, input: lines.join("\n")) == CommandResult { stdout }
+      for (option, days) in [("", 2), (" --keep 0", 0), (" --keep {keep}", Int(keep))] {
+        stdout = wallet_model.table_for(lines, offsets, today.date(), days)
+        command = "wallet - --airports airports --today {today.date()}{option}"
+        expect run_command(command, input: lines.join("\n")) == CommandResult { stdout }
+      }
+
       rng.shuffle(edit lines)
     }
   })

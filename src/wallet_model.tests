@@ -11,33 +11,43 @@ import ./report
 data Row { text: Text, place: (Int, Int, Int) }
 
 // What the command prints. Every line has to be readable.
-pub fn table_for(lines: [Text], offsets: Offsets, today: Date) -> Text {
+pub fn table_for(lines: [Text], offsets: Offsets, today: Date, keep: Int) -> Text {
   barcodes = lines.map(line => line[11..].trim_end())
   var rows = List<Row>()
   for first, text in barcodes {
     if barcodes[..first].has(text) { continue }
     numbers = List.filled_by(lines.size, at => at + 1).filter(n => barcodes[n - 1] == text)
     saved = numbers.map(n => on(lines[n - 1][..10]))
-    rows.push(row_for(numbers, saved.sorted(), barcode.parse(text), offsets, today))
+    rows.push(row_for(numbers, saved.sorted(), barcode.parse(text), offsets, today, keep))
   }
 
   "lines,flights,visible,status,dates,reason,next_flight,next_date\n"
     + rows.sorted_by(row => row.place).map(row => row.text).join("")
 }
 
-fn row_for(numbers: [Int], saved: [Date], pass: Pass, offsets: Offsets, today: Date) -> Row {
+fn row_for(
+  numbers: [Int],
+  saved: [Date],
+  pass: Pass,
+  offsets: Offsets,
+  today: Date,
+  keep: Int,
+) -> Row {
   verdicts = saved.map(date => verdict.resolve(pass, offsets, date))
   found = readings_of(verdicts)
+  soonest = next_flights(found, pass, offsets, today).min()
   judged: Verdict = match found {
     [] => verdicts[verdicts.size - 1]
-    [only] if today.start_of_day() > only[only.size - 1].start_of_day() + 48h => :expired(only)
+    [only] if soonest is not none => :current(only)  // This is rule 11 in NOTES.md.
+    [only] if today.start_of_day() > only[only.size - 1].start_of_day() + 24h * keep =>
+      :expired(only)
     [only] => :current(only)
     else => :uncertain(found)
   }
 
   // The middle cells are those of resolve's row.
   cells = numbers.map(n => "{n}").join(" ") + report.resolve_row(0, pass, judged)[1..].trim_end()
-  if next_flights(found, pass, offsets, today).min() is some((date, at)) {
+  if soonest is some((date, at)) {
     next = "{pass.flights[at].origin}-{pass.flights[at].destination},{date}"
     return Row { text: "{cells},{next}\n", place: (1, date.day_number(), numbers[0]) }
   }

@@ -38,6 +38,9 @@ expect "$(grep -c ,LHR-JFK, out)" 200000
 expect "$(sed -n 2p out)" 5,LHR-JFK,yes,current,2027-01-05,,LHR-JFK,2027-01-05
 expect "$(tail -n 1 out)" 199921,LHR-JFK,no,expired,2027-01-01,,,
 
+timeout 20 "$PROGRAM" wallet saved.txt --airports airports.csv --today 2027-03-01 --keep 30 > out
+expect "$(grep -c ,current, out) $(grep -c ,expired, out)" '127500 72500'
+
 # One pass that's saved 200,000 times, in every year, has a reading in each.
 awk -v pass="$january" 'BEGIN { for (n = 0; n < 200000; n++)
   printf "%04d-01-%02d,%s\n", n * 7919 % 10000, n / 10000 + 1, pass
