@@ -20,6 +20,7 @@ pub fn resolve(
   keep: DaysKept,
 ) -> Verdict {
   require saved_dates.size > 0
+  claim never panics
   claim is_verdict_for(result, pass, offsets, saved_dates, today, keep)
 
   offers = offers_for(pass, offsets, saved_dates)

@@ -1,5 +1,5 @@
 // The wallet's rules in NOTES.md, as claims about what it tells its users.
-import time { Date }
+import time { Date, days_between }
 import ./airports { Offsets }
 import ./barcode { Pass }
 import ./plausible { is_reading }
@@ -24,6 +24,51 @@ pub proof fn time_only_hides_a_pass(
   spec before = resolve(pass, offsets, saved, today, keep)
   spec after = resolve(pass, offsets, saved, later, keep)
   claim after == before or before is :current(dates) and after == :expired(dates)
+
+  same_readings(before, after, pass, offsets, saved, saved, today, later, keep, keep)
+}
+
+// So a larger --keep never hides a pass that a smaller one shows, and neither changes its dates.
+pub proof fn keeping_longer_only_shows_a_pass(
+  pass: Pass,
+  offsets: Offsets,
+  saved: [Date],
+  today: Date,
+  fewer: DaysKept,
+  more: DaysKept,
+) {
+  require saved.size > 0, fewer <= more
+
+  spec shorter = resolve(pass, offsets, saved, today, fewer)
+  spec longer = resolve(pass, offsets, saved, today, more)
+  claim longer == shorter or shorter is :expired(dates) and longer == :current(dates)
+
+  same_readings(shorter, longer, pass, offsets, saved, saved, today, today, fewer, more)
+}
+
+// A pass outstays its days only with --keep 0, for one day, after leaving an airport behind UTC.
+pub proof fn a_used_pass_is_hidden_on_time(
+  pass: Pass,
+  offsets: Offsets,
+  saved: [Date],
+  today: Date,
+  keep: DaysKept,
+) {
+  require saved.size > 0
+
+  spec judged = resolve(pass, offsets, saved, today, keep)
+  claim if judged is :expired(dates) { days_between(dates[dates.size - 1], today) > keep }
+  claim if judged is :current(dates) {
+    days_between(dates[dates.size - 1], today) <= keep
+      or keep == 0
+        and days_between(dates[dates.size - 1], today) == 1
+        and offsets[pass.flights[dates.size - 1].origin] < 0
+  }
+
+  prove if judged is :current(dates) { is_offered(dates, pass, offsets, saved) }
+  prove if judged is :current(dates) {
+    dates.size == pass.flights.size and plausible.has_offsets(pass.flights, offsets)
+  }
 }
 
 // So shuffling a pass's lines, or repeating one, doesn't change its verdict.
@@ -49,6 +94,7 @@ pub proof fn only_the_set_of_saved_dates_matters(
     shuffled,
     today,
     today,
+    keep,
     keep,
   )
 }
@@ -100,9 +146,10 @@ proof fn same_readings(
   today: Date,
   later: Date,
   keep: DaysKept,
+  other_keep: DaysKept,
 ) {
   require is_verdict_for(one, pass, offsets, saved, today, keep)
-  require is_verdict_for(other, pass, offsets, shuffled, later, keep)
+  require is_verdict_for(other, pass, offsets, shuffled, later, other_keep)
   require every date in saved { shuffled.has(date) }, every date in shuffled { saved.has(date) }
   claim match one {
     :current(dates) | :expired(dates) => other == :current(dates) or other == :expired(dates)
