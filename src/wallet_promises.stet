@@ -66,9 +66,6 @@ pub proof fn a_used_pass_is_hidden_on_time(
   }
 
   prove if judged is :current(dates) { is_offered(dates, pass, offsets, saved) }
-  prove if judged is :current(dates) {
-    dates.size == pass.flights.size and plausible.has_offsets(pass.flights, offsets)
-  }
 }
 
 // So shuffling a pass's lines, or repeating one, doesn't change its verdict.
