@@ -32,3 +32,35 @@ Each of these follows the written rules, so none counts as a bug, but each could
 
 10. **An uncertain pass never leaves a wallet.** Day 100, saved on 2026-12-20, is still shown on 2028-03-11 with `--keep 0`, when both its readings are long over.
 11. **An issue date's year can be ten years out.** A pass issued as `8366`, on 2028-12-31, is listed by a sweep for most of 2026. One for day 010, issued as `7009` in 2027, is tomorrow's flight again if it's scanned on 2037-01-09.
+
+## 2027-01-09, at 56d6b86
+**One bug found,** which is rare. This review looked where the one above didn't.
+
+### Bug: a sound pass is refused as two barcodes, though no slash is near
+This is one pass, with every size right. It has the frequent flyer number `M1234567`, seven characters for the airline's own use, and a booking code that fills its seven places.
+
+    M2DOE/JANE            EABCDEFGLHRDXBXY 0123 010Y012A0034 142>60B0WW7008BXY 2A12512345678900 XY XY M1234567         20KN0000000ABCDEFGDXBDELXY 0123 011Y012A0034 100
+
+Give it to `resolve - --airports samples/airports.csv --scanned 2027-01-09`.
+
+- **The right answer** is `1,LHR-DXB DXB-DEL,yes,current,2027-01-10 2027-01-11,` and exit code 0, which it gets if the number is `N1234567`. README.md says that a frequent flyer number isn't taken for a barcode, and its one exception needs a slash in the 23 characters before a later flight. There's none here. NOTES.md says that nothing in an extra section is damage, apart from a second barcode.
+- **The program** prints no row, says "line 1: the line holds more than one barcode", and exits with 1. So do `sweep` and `wallet`. It also happens with six characters for the airline's use, but not with five, or with a six-letter booking code.
+- **How often:** it refused 24 of 500,000 generated sound passes. With no seven-character booking codes or three-letter airlines, it still refused 3 of 1,000,000, which had random text for the airline's use. The generator favored fields that begin with M, so real passes should meet this less often.
+- **The rules pull both ways.** NOTES.md also refuses a line if a readable barcode "begins anywhere in it". The text from `M1234567` to the end isn't readable alone, but it is without its last two characters. I count this as a bug because the line holds one pass, and the traveler loses it.
+
+### What I tried
+- **Full barcodes:** the 1,500,000 above, with up to four flights, every optional field, and signatures. Also every byte at every place in one barcode, all 17,576 airport codes, 14 other ways to write a saved date, and 18 airport tables, some with barcodes in them. No name was printed.
+- **True trips:** 1,000,000 in a wallet, saved from 362 days early to 400 late, with up to 362 days between flights. Each wrong date falls under 6 or 8 above, or 13 or 14 below.
+- **The C function's process:** killed, paused for 35 s, missing, and 40 sweeps at once. A killed one gave either the whole right answer or a message and exit code 101. Also the program behind a link, on the PATH, and with no environment.
+- **Streams:** input a byte at a time, 200,000 lines with mixed LF and CR LF, non-blocking pipes, and a standard error that's slow, full or closed. No row was lost.
+
+I had no barcode from a real airline either.
+
+### For the owner to decide
+These follow the written rules, and are numbered on from the list above, with the same airports and the same default pass.
+
+12. **A connection after an overnight flight from America is never the next flight.** Take JFK-LHR on day 069 and LHR-DEL on day 070, saved on 2027-03-09. All through March 11, when the traveler changes planes in London, the wallet gives `JFK-LHR,2027-03-10` as next. On March 12 it gives none. The ticket's rule for "gone" asks for this, but it's an everyday trip, so I'd look at this one first.
+13. **A return after exactly 271 days can be hidden on the day that the trip begins.** Take LHR-JFK on day 200 and JFK-LHR on day 105, saved on 2028-07-17, the eve of the first flight. It's hidden as 2027-07-19 and 2028-04-14, since 2028's leap day leaves only the year before's trip within 270 days. With day 104 or 106 it's shown. `resolve` does the same, and a sweep lists nothing. README.md's Limits warn only of gaps of 363 days or more.
+14. **A used pass that's saved over 270 days late becomes a flight to come.** Day 090, flown on 2026-03-31 and saved on 2027-01-09 to claim miles, is `current` for 2027-03-31, and is the next flight. If it was also saved on 2026-03-30, the new scan turns it from hidden to uncertain for good. The Limits name only passes that are saved early.
+15. **A wrong saved date is always believed.** If an app writes 1970-01-01 for a pass whose saved date it never kept, day 010 is hidden on 2027-01-09 as 1970-01-10, with no message. With the true issue date, `7009`, it's hidden as 1967-01-10.
+16. **An undated pass never leaves a wallet,** as in 10. One from CDG, which the table lacks, saved on 2027-01-09, is still shown on 2030-01-09.
