@@ -511,6 +511,51 @@ test "a wallet's next flight is the first that isn't gone" with scenarios {
   })
 }
 
+test "a wallet names a connection on the day that it leaves" with scenarios {
+  with_samples(() => {
+    lines = [
+      "2027-03-09,M2DOE/JANE            EABC123 JFKLHRXY 0123 069Y012A0034 100ABC123 LHRDELXY 0123 070Y012A0034 100",
+      "2027-03-09,M2DOE/JANE            EABC123 JFKLHRXY 0123 069Y012A0034 100ABC123 LHRJFKXY 0123 079Y012A0034 100",
+      "2027-03-09,M2DOE/JANE            EABC123 LHRDXBXY 0123 069Y012A0034 100ABC123 DXBDELXY 0123 070Y012A0034 100",
+      "2027-03-09,M3DOE/JANE            EABC123 LHRDXBXY 0123 070Y012A0034 100ABC123 DXBDELXY 0123 070Y012A0034 100ABC123 DELLHRXY 0123 084Y012A0034 100",
+      "2027-03-09,M1DOE/JANE            EABC123 JFKLAXXY 0123 069Y012A0034 100",
+    ]
+    stdout = """
+      lines,flights,visible,status,dates,reason,next_flight,next_date
+      1,JFK-LHR LHR-DEL,yes,current,2027-03-10 2027-03-11,,JFK-LHR LHR-DEL,2027-03-10 2027-03-11
+      2,JFK-LHR LHR-JFK,yes,current,2027-03-10 2027-03-20,,JFK-LHR,2027-03-10
+      5,JFK-LAX,yes,current,2027-03-10,,JFK-LAX,2027-03-10
+      3,LHR-DXB DXB-DEL,yes,current,2027-03-10 2027-03-11,,DXB-DEL,2027-03-11
+      4,LHR-DXB DXB-DEL DEL-LHR,yes,current,2027-03-11 2027-03-11 2027-03-25,,LHR-DXB DXB-DEL,2027-03-11 2027-03-11
+
+      """
+    expect run_wallet_on(lines, "2027-03-11") == CommandResult { stdout }
+  })
+}
+
+test "tomorrow's flight is named only if its date, and each before it, begins today in UTC"
+    with scenarios {
+  with_samples(() => {
+    lines = [
+      "2027-03-09,M2DOE/JANE            EABC123 JFKLHRXY 0123 069Y012A0034 100ABC123 LHRDELXY 0123 070Y012A0034 100",
+      "2027-03-09,M2DOE/JANE            EABC123 JFKLHRXY 0123 069Y012A0034 100ABC123 LHRJFKXY 0123 079Y012A0034 100",
+      "2027-03-09,M2DOE/JANE            EABC123 LHRDXBXY 0123 069Y012A0034 100ABC123 DXBDELXY 0123 070Y012A0034 100",
+      "2027-03-09,M3DOE/JANE            EABC123 LHRDXBXY 0123 070Y012A0034 100ABC123 DXBDELXY 0123 070Y012A0034 100ABC123 DELLHRXY 0123 084Y012A0034 100",
+      "2027-03-09,M1DOE/JANE            EABC123 JFKLAXXY 0123 069Y012A0034 100",
+    ]
+    stdout = """
+      lines,flights,visible,status,dates,reason,next_flight,next_date
+      1,JFK-LHR LHR-DEL,yes,current,2027-03-10 2027-03-11,,JFK-LHR,2027-03-10
+      2,JFK-LHR LHR-JFK,yes,current,2027-03-10 2027-03-20,,JFK-LHR,2027-03-10
+      3,LHR-DXB DXB-DEL,yes,current,2027-03-10 2027-03-11,,LHR-DXB DXB-DEL,2027-03-10 2027-03-11
+      5,JFK-LAX,yes,current,2027-03-10,,JFK-LAX,2027-03-10
+      4,LHR-DXB DXB-DEL DEL-LHR,yes,current,2027-03-11 2027-03-11 2027-03-25,,LHR-DXB,2027-03-11
+
+      """
+    expect run_wallet_on(lines, "2027-03-10") == CommandResult { stdout }
+  })
+}
+
 test "a wallet shows uncertain and undated passes, with any next flight" with scenarios {
   with_samples(() => {
     lines = [
