@@ -937,3 +937,47 @@ test "a wallet agrees with a plain model, as time passes and with its lines shuf
     }
   })
 }
+
+// Each flight leaves some minutes after the one before. The first counts from a midnight in UTC.
+type Minutes = Int where 0 <= it <= 3 * 24 * 60
+type Departures = List<(Origin, Minutes)> where 1 <= it.size <= 9
+
+// This begins with the times at which flights really leave, and not with the wallet's rules.
+test "a wallet names each flight of a real trip on the UTC day that it leaves" (
+  departures: Departures,
+  offsets: [airports.Offset; 3],
+  keep: DaysKept,
+) with scenarios {
+  var now = day_after(0).start_of_day(), flights = List<Flight>(), days = List<(Date, Text)>()
+  for index, (origin, minutes) in departures {
+    now += 1m * minutes
+    date = time.date(now + 1m * offsets[Int(origin)])
+    flight = Flight {
+      origin: origin.name.upper_ascii(),
+      destination: "ABCDEFGHI"[index..index + 1].repeat(3),
+      day: date.day_of_year(),
+    }
+
+    flights.push(flight)
+    days.push((time.date(now), "{flight.origin}-{flight.destination} {date}"))
+  }
+
+  line = "{day_after(-7)},{barcode_for(Pass { flights, issued: none })}"
+  scenarios.run(main, autostart: false, () => {
+    table_rows =
+      Origin.all.map(origin => "{origin.name.upper_ascii()},{offset_text(offsets[Int(origin)])}\n")
+    write_file("airports", "airport,offset\n{table_rows.join("")}")
+    for (today, leaving) in days {
+      row = run_wallet_on([line], "{today}", keep: "{keep}").stdout.lines()[1]
+      expect named_flights(row).has(leaving)
+    }
+  })
+}
+
+// Pairs each flight in a row's next_flight with its date in next_date.
+fn named_flights(row: Str) -> List<Text> {
+  cells = row.split(',').list()
+  routes = cells[6].words().list()
+  dates = cells[7].words().list()
+  List.filled_by(routes.size, at => "{routes[at]} {dates[at]}")
+}
