@@ -18,6 +18,7 @@
 12. Every readable line of a wallet is in exactly one row, and shuffling the lines changes nothing but line numbers and the order of ties.
 13. A larger `--keep` never hides a pass that a smaller one shows.
 14. `--keep` never changes my pass's dates.
+15. If my pass is dated truly and isn't uncertain, a wallet names each of its flights on the UTC day that it leaves.
 
 In a wallet, a pass's plausible readings are those that all its lines share, leaving aside lines that have none. If they share none, it has every reading that any of them has.
 

@@ -500,7 +500,7 @@ test "a wallet's next flight is the first that isn't gone" with scenarios {
       lines,flights,visible,status,dates,reason,next_flight,next_date
       5,JFK-LAX,yes,current,2026-12-31,,JFK-LAX,2026-12-31
       4,LHR-DXB DXB-DEL,yes,current,2026-12-31 2027-01-01,,DXB-DEL,2027-01-01
-      7,AKL-HNL HNL-LAX,yes,current,2027-01-01 2026-12-31,,AKL-HNL,2027-01-01
+      7,AKL-HNL HNL-LAX,yes,current,2027-01-01 2026-12-31,,AKL-HNL HNL-LAX,2027-01-01 2026-12-31
       2,LHR-JFK,yes,current,2026-12-30,,,
       3,LHR-JFK,yes,current,2026-12-31,,,
       6,JFK-LHR LHR-DEL,yes,current,2026-12-31 2026-12-31,,,

@@ -3,12 +3,22 @@ import ./samples { on }
 
 const world: Offsets = Map.of_pairs([("LHR", 0), ("JFK", -300), ("AKL", 780), ("HNL", -600)])
 
-// Each reading is its dates, with spaces between. This gives the next flight's position and date.
-fn next(origins: [Airport], found: [Str], today: Str, offsets: Offsets = world) -> Text {
+// Each reading is its dates, with spaces between.
+fn choose(origins: [Airport], found: [Str], today: Str, offsets: Offsets) -> NextFlight? {
   // Only the origins matter.
   flights = origins.map(origin => Flight { origin, destination: "ZZZ", day: 1 })
-  chosen = find(flights, found.map(dates => dates.words().map(on)), offsets, on(today))
-  chosen.map(flight => "{flight.at} {flight.date}") else "none"
+  find(flights, found.map(dates => dates.words().map(on)), offsets, on(today))
+}
+
+// The next flight's position and date.
+fn next(origins: [Airport], found: [Str], today: Str, offsets: Offsets = world) -> Text {
+  choose(origins, found, today, offsets).map(flight => "{flight.at} {flight.date}") else "none"
+}
+
+// The dates of the flights that are named after the next one.
+fn later(origins: [Airport], found: [Str], today: Str, offsets: Offsets = world) -> Text {
+  chosen = choose(origins, found, today, offsets) else panic("it has a next flight")
+  chosen.later_due.map(date => "{date}").join(" ")
 }
 
 test "a flight is gone once its date has ended at its origin" {
@@ -39,6 +49,27 @@ test "the earliest of the readings' next flights is taken" {
 test "on a tie, the flight that comes first in the barcode is taken" {
   found = ["2026-03-01 2026-09-01 2027-03-01", "2027-03-01 2027-09-01 2028-02-29"]
   expect next(["LHR", "JFK", "AKL"], found, "2027-02-01") == "0 2027-03-01"
+}
+
+test "a later flight is due if its date begins at its origin before today ends in UTC" {
+  found = ["2027-03-10 2027-03-11"]
+  expect later(["LHR", "LHR"], found, "2027-03-10") == ""
+  expect later(["LHR", "LHR"], found, "2027-03-10", Map.of_pairs([("LHR", 1)])) == "2027-03-11"
+}
+
+test "a flight isn't due while an earlier one isn't" {
+  found = ["2027-03-10 2027-03-11 2027-03-11"]
+  expect later(["LHR", "LHR", "AKL"], found, "2027-03-10") == ""
+  expect later(["JFK", "LHR", "AKL"], found, "2027-03-11") == "2027-03-11 2027-03-11"
+}
+
+test "the later flights come from the next flight's own reading" {
+  found = [
+    "2026-03-01 2026-09-01 2027-03-01 2027-03-01",
+    "2027-03-01 2027-09-01 2028-02-29 2028-02-29",
+  ]
+  expect later(["LHR", "JFK", "LHR", "JFK"], found, "2027-03-01") == ""
+  expect later(["LHR", "JFK", "LHR", "JFK"], found, "2028-02-29") == "2028-02-29"
 }
 
 test "a pass with no reading has no next flight, and needs no offsets" {

@@ -18,7 +18,7 @@ pub fn resolve_row(line_number: Int, pass: Pass, judged: Verdict) -> Text {
     rows.resolve_cells_read_back(line_number, pass, judged)
   }
 
-  "{line_number},{route(pass)},{visible(judged)},{verdict_cells(judged)}\n"
+  "{line_number},{route(pass.flights)},{visible(judged)},{verdict_cells(judged)}\n"
 }
 
 pub const sweep_header = "line,flights,hidden_from,hidden_to,old_date,status,dates,reason\n"
@@ -30,8 +30,9 @@ pub fn sweep_row(line_number: Int, pass: Pass, span: Span) -> Text {
     rows.sweep_cells_read_back(line_number, pass, span)
   }
 
+  flights = route(pass.flights)
   correction = verdict_cells(span.mistake.correction)
-  "{line_number},{route(pass)},{span.from},{span.to},{span.mistake.old_date},{correction}\n"
+  "{line_number},{flights},{span.from},{span.to},{span.mistake.old_date},{correction}\n"
 }
 
 pub const wallet_header = "lines,flights,visible,status,dates,reason,next_flight,next_date\n"
@@ -44,8 +45,9 @@ pub fn wallet_row(entry: Entry) -> Text {
   }
 
   lines = lines_text(entry.line_numbers)
+  flights = route(entry.pass.flights)
   judged = entry.judged
-  "{lines},{route(entry.pass)},{visible(judged)},{verdict_cells(judged)},{next_cells(entry)}\n"
+  "{lines},{flights},{visible(judged)},{verdict_cells(judged)},{next_cells(entry)}\n"
 }
 
 fn lines_text(numbers: [Int]) -> Text {
@@ -59,16 +61,15 @@ fn next_cells(entry: Entry) -> Text {
   claim result == next_flight_cell(entry) + "," + next_date_cell(entry)
 
   next = entry.next else return ","
-  "{flight_text(entry.pass.flights[next.at])},{next.date}"
+  dates = [next.date] + next.later_due
+  "{route(entry.pass.flights[next.at..next.at + dates.size])},{reading_text(dates)}"
 }
 
-fn route(pass: Pass) -> Text {
-  claim result == route_cell(pass)
+fn route(flights: [Flight]) -> Text {
+  claim result == route_cell(flights)
 
-  pass.flights.map(flight_text).join(" ")
+  flights.map(flight => "{flight.origin}-{flight.destination}").join(" ")
 }
-
-fn flight_text(flight: Flight) -> Text { "{flight.origin}-{flight.destination}" }
 
 fn visible(judged: Verdict) -> Str {
   if judged.is_visible() { "yes" } else { "no" }

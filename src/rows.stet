@@ -1,7 +1,7 @@
 // What a printed row has to say, to someone who splits it at its commas. The claims judge
 // report.stet by these definitions, which share none of its code.
 import time { Date, date_text }
-import ./barcode { Pass }
+import ./barcode { Flight, Pass }
 import ./sweep { Span }
 import ./verdict { Verdict }
 import ./wallet { Entry }
@@ -17,7 +17,7 @@ pub spec fn has_cells(row: [u8], cells: [[u8]]) -> Bool {
 pub spec fn resolve_cells(line_number: Int, pass: Pass, judged: Verdict) -> [[u8]] {
   [
     signed_decimal(line_number),
-    route_cell(pass),
+    route_cell(pass.flights),
     visible_cell(judged),
     status_cell(judged),
     dates_cell(judged),
@@ -29,7 +29,7 @@ pub spec fn sweep_cells(line_number: Int, pass: Pass, span: Span) -> [[u8]] {
   judged = span.mistake.correction
   [
     signed_decimal(line_number),
-    route_cell(pass),
+    route_cell(pass.flights),
     date_text(span.from),
     date_text(span.to),
     date_text(span.mistake.old_date),
@@ -42,7 +42,7 @@ pub spec fn sweep_cells(line_number: Int, pass: Pass, span: Span) -> [[u8]] {
 pub spec fn wallet_cells(entry: Entry) -> [[u8]] {
   [
     lines_cell(entry.line_numbers),
-    route_cell(entry.pass),
+    route_cell(entry.pass.flights),
     visible_cell(entry.judged),
     status_cell(entry.judged),
     dates_cell(entry.judged),
@@ -58,20 +58,19 @@ pub spec fn lines_cell(numbers: [Int]) -> [u8] {
 
 pub spec fn next_flight_cell(entry: Entry) -> [u8] {
   next = entry.next else return ""
-  flight = entry.pass.flights.get(next.at) else return ""
-  flight.origin + "-" + flight.destination
+  route_cell(entry.pass.flights.slice(next.at, next.at + 1 + next.later_due.size) else [])
 }
 
 pub spec fn next_date_cell(entry: Entry) -> [u8] {
-  if entry.next is some(next) { date_text(next.date) } else { "" }
+  if entry.next is some(next) { spelled([next.date] + next.later_due) } else { "" }
 }
 
 spec fn visible_cell(judged: Verdict) -> [u8] {
   if judged is :expired(_) { "no" } else { "yes" }
 }
 
-pub spec fn route_cell(pass: Pass) -> [u8] {
-  pass.flights.map(flight => flight.origin + "-" + flight.destination).join(" ")
+pub spec fn route_cell(flights: [Flight]) -> [u8] {
+  flights.map(flight => flight.origin + "-" + flight.destination).join(" ")
 }
 
 pub spec fn status_cell(judged: Verdict) -> [u8] {
@@ -112,7 +111,7 @@ pub proof fn resolve_cells_read_back(line_number: Int, pass: Pass, judged: Verdi
   spec cells = resolve_cells(line_number, pass, judged)
   claim has_cells(cells.join(",") + "\n", cells)
 
-  route_is_plain(pass)
+  route_is_plain(pass.flights)
   verdict_is_plain(judged)
   plain_cells_read_back(cells)
 }
@@ -121,7 +120,7 @@ pub proof fn sweep_cells_read_back(line_number: Int, pass: Pass, span: Span) {
   spec cells = sweep_cells(line_number, pass, span)
   claim has_cells(cells.join(",") + "\n", cells)
 
-  route_is_plain(pass)
+  route_is_plain(pass.flights)
   verdict_is_plain(span.mistake.correction)
   plain_cells_read_back(cells)
 }
@@ -131,8 +130,13 @@ pub proof fn wallet_cells_read_back(entry: Entry) {
   claim has_cells(cells.join(",") + "\n", cells)
 
   joined_is_plain(entry.line_numbers.map(number => signed_decimal(number)), " ")
-  route_is_plain(entry.pass)
+  route_is_plain(entry.pass.flights)
   verdict_is_plain(entry.judged)
+  if entry.next is some(next) {
+    route_is_plain(entry.pass.flights.slice(next.at, next.at + 1 + next.later_due.size) else [])
+    reading_is_plain([next.date] + next.later_due)
+  }
+
   plain_cells_read_back(cells)
 }
 
@@ -152,10 +156,10 @@ proof fn joined_is_plain(parts: [[u8]], separator: [u8]) {
   if parts.size > 1 { joined_is_plain(parts[..parts.size - 1], separator) }
 }
 
-proof fn route_is_plain(pass: Pass) {
-  claim is_plain(route_cell(pass))
+proof fn route_is_plain(flights: [Flight]) {
+  claim is_plain(route_cell(flights))
 
-  joined_is_plain(pass.flights.map(flight => flight.origin + "-" + flight.destination), " ")
+  joined_is_plain(flights.map(flight => flight.origin + "-" + flight.destination), " ")
 }
 
 proof fn reading_is_plain(dates: [Date]) { claim is_plain(spelled(dates)) }

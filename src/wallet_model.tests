@@ -35,7 +35,7 @@ fn row_for(
 ) -> Row {
   verdicts = saved.map(date => verdict.resolve(pass, offsets, date))
   found = readings_of(verdicts)
-  soonest = next_flights(found, pass, offsets, today).min()
+  soonest = next_flights(found, pass, offsets, today).min_by(((date, at, _)) => (date, at))
   judged: Verdict = match found {
     [] => verdicts[verdicts.size - 1]
     [only] if soonest is not none => :current(only)  // This is rule 11 in NOTES.md.
@@ -47,8 +47,8 @@ fn row_for(
 
   // The middle cells are those of resolve's row.
   cells = numbers.map(n => "{n}").join(" ") + report.resolve_row(0, pass, judged)[1..].trim_end()
-  if soonest is some((date, at)) {
-    next = "{pass.flights[at].origin}-{pass.flights[at].destination},{date}"
+  if soonest is some((date, at, reading)) {
+    next = next_cells(at, reading, pass, offsets, today)
     return Row { text: "{cells},{next}\n", place: (1, date.day_number(), numbers[0]) }
   }
 
@@ -75,9 +75,14 @@ fn readings_of(verdicts: [Verdict]) -> List<Reading> {
   if shared.is_empty() { pooled } else { shared }
 }
 
-// The date and position of each reading's first flight that isn't gone.
-fn next_flights(found: [Reading], pass: Pass, offsets: Offsets, today: Date) -> List<(Date, Int)> {
-  var nexts = List<(Date, Int)>()
+// The date and position of each reading's first flight that isn't gone, with that reading.
+fn next_flights(
+  found: [Reading],
+  pass: Pass,
+  offsets: Offsets,
+  today: Date,
+) -> List<(Date, Int, Reading)> {
+  var nexts = List<(Date, Int, Reading)>()
   for dates in found {
     ends = List.filled_by(dates.size, at => {
       dates[at].start_of_day() + 24h - 1m * offsets[pass.flights[at].origin]
@@ -85,10 +90,25 @@ fn next_flights(found: [Reading], pass: Pass, offsets: Offsets, today: Date) -> 
 
     for at, date in dates {
       if ends[at..].any(end => end <= today.start_of_day()) { continue }
-      nexts.push((date, at))
+      nexts.push((date, at, dates))
       break
     }
   }
 
   nexts
+}
+
+// The next flight, and then each later one of its reading that's due.
+fn next_cells(next: Int, dates: Reading, pass: Pass, offsets: Offsets, today: Date) -> Text {
+  starts = List.filled_by(dates.size, at => {
+    dates[at].start_of_day() - 1m * offsets[pass.flights[at].origin]
+  })
+
+  var named: List<Int> = [next]
+  for at in next + 1..dates.size {
+    if starts[..at + 1].all(start => start < today.start_of_day() + 24h) { named.push(at) }
+  }
+
+  routes = named.map(at => "{pass.flights[at].origin}-{pass.flights[at].destination}")
+  routes.join(" ") + "," + named.map(at => "{dates[at]}").join(" ")
 }

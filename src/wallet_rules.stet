@@ -128,6 +128,38 @@ pub spec fn is_next(
     and every earlier in 0..at { is_gone(earlier, dates, flights, offsets, today) }
 }
 
+// The flight's date, and every earlier flight's, begins at its origin before today ends in UTC.
+pub spec fn is_due(
+  at: Int,
+  dates: [Date],
+  flights: [Flight],
+  offsets: Offsets,
+  today: Date,
+) -> Bool {
+  0 <= at < dates.size and dates.size == flights.size and every earlier in 0..=at {
+    offset = offsets.get(flights[earlier].origin) else 0
+    midnight(dates[earlier], offset) < midnight(today, 0) + 1440
+  }
+}
+
+// It gives this reading's next flight, and just the later ones that are due, with their dates.
+pub spec fn is_next_in(
+  next: NextFlight,
+  dates: [Date],
+  flights: [Flight],
+  offsets: Offsets,
+  today: Date,
+) -> Bool {
+  last = next.at + next.later_due.size
+  is_next(next.at, dates, flights, offsets, today)
+    and last < dates.size
+    and next.date == dates[next.at]
+    and next.later_due == dates[next.at + 1..last + 1]
+    and every later in next.at + 1..dates.size {
+      is_due(later, dates, flights, offsets, today) == (later <= last)
+    }
+}
+
 // It's one reading's next flight, and no other's has an earlier date, or the same date and an
 // earlier place in the barcode. It's none only if every flight of every reading is gone.
 pub spec fn is_soonest(
@@ -141,9 +173,7 @@ pub spec fn is_soonest(
     every at in 0..dates.size { is_gone(at, dates, flights, offsets, today) }
   }
 
-  any dates in found {
-    is_next(chosen.at, dates, flights, offsets, today) and dates[chosen.at] == chosen.date
-  }
+  any dates in found { is_next_in(chosen, dates, flights, offsets, today) }
     and every dates in found {
       every at, date in dates {
         if is_next(at, dates, flights, offsets, today) {
