@@ -17,7 +17,7 @@ pub data Occasion { time: Int, offset: Offset, date: Date }
 // `issue` is when the pass was printed. It's none if the barcode doesn't say.
 pub data Trip { departures: List<Occasion>, issue: Occasion?, scan: Occasion }
 
-spec fn has_its_date(occasion: Occasion) -> Bool {
+pub spec fn has_its_date(occasion: Occasion) -> Bool {
   0 <= occasion.time + occasion.offset - occasion.date.day_number() * day < day
 }
 

@@ -4,11 +4,13 @@ import ./airports { Offsets }
 import ./barcode { Pass }
 import ./plausible { is_reading }
 import ./readings { Reading }
+import ./real_trips { Occasion, has_its_date }
 import ./rescans { resolve }
 import ./verdict { DaysKept, Verdict }
-import ./wallet { Line }
+import ./wallet { Entry, Line }
 import ./wallet_rules {
-  are_earliest_first, is_gone, is_offered, is_ruled_out, is_saved_reading, is_verdict_for,
+  are_earliest_first, is_due, is_gone, is_next_in, is_offered, is_ruled_out, is_saved_reading,
+  is_soonest, is_verdict_for,
 }
 
 pub proof fn time_only_hides_a_pass(
@@ -131,6 +133,50 @@ pub proof fn the_next_flight_is_at_the_top(
         and every above in entries[..at] { above.next is some(sooner) and sooner.date <= next.date }
     }
   }
+}
+
+// This begins with the times at which my flights really leave, and not with the wallet's rules.
+pub proof fn each_flight_is_named_on_the_day_it_leaves(
+  lines: [Line],
+  offsets: Offsets,
+  today: Date,
+  keep: DaysKept,
+  entry: Entry,
+  departures: [Occasion],
+  at: Int,
+) {
+  require wallet.list(lines, offsets, today, keep).has(entry)
+  require is_dated_truly(entry, departures, offsets)
+  require every later in 0..departures.size {
+    every earlier in 0..later { departures[earlier].time <= departures[later].time }
+  }
+
+  require 0 <= at < departures.size and 0 <= departures[at].time - today.day_number() * 1440 < 1440
+
+  claim entry.next is some(next)
+    and ([next.date] + next.later_due).get(at - next.at) == departures[at].date
+
+  spec flights = entry.pass.flights
+  prove is_soonest(entry.next, flights, entry.judged.readings(), offsets, today)
+  if entry.judged is :current(dates) | :expired(dates) {
+    prove entry.judged.readings().has(dates)
+    prove not is_gone(at, dates, flights, offsets, today)
+    prove is_due(at, dates, flights, offsets, today)
+    prove entry.next is some(next) and is_next_in(next, dates, flights, offsets, today)
+  }
+}
+
+// The pass has just one reading, which has these departures' dates, and the table has their
+// offsets.
+spec fn is_dated_truly(entry: Entry, departures: [Occasion], offsets: Offsets) -> Bool {
+  (:current(dates) | :expired(dates)) = entry.judged else return false
+  dates.size == departures.size
+    and entry.pass.flights.size == departures.size
+    and every at, departure in departures {
+      has_its_date(departure)
+        and departure.date == dates[at]
+        and offsets.get(entry.pass.flights[at].origin) == departure.offset
+    }
 }
 
 proof fn same_readings(
