@@ -235,6 +235,48 @@ test "a second barcode is noticed if either is trimmed or has an odd issue date"
   })
 }
 
+test "a frequent flyer number doesn't make one pass count as two" with scenarios {
+  with_samples(() => {
+    lines = [
+      "M2DOE/JANE            EABCDEFGLHRDXBXY 0123 010Y012A0034 142>60B0WW7008BXY 2A12512345678900 XY XY M1234567         20KN0000000ABCDEFGDXBDELXY 0123 011Y012A0034 100",
+      "M2DOE/JANE            EABCDEFGLHRDXBXY 0123 010Y012A0034 141>60B0WW7008BXY 2A12512345678900 XY XY M1234567         20KN000000ABCDEFGDXBDELXY 0123 011Y012A0034 100",
+      "M2DOE/JANE            EABCDEFGLHRDXBXY 0123 010Y012A0034 142>60B0WW7008BXY 2A12512345678900 XY XY M1234567         20KN0000000ABCDEFGDXBDELXY 0123 011Y012A0134 100",
+    ]
+    stdout = """
+      line,flights,visible,status,dates,reason
+      1,LHR-DXB DXB-DEL,yes,current,2027-01-10 2027-01-11,
+      2,LHR-DXB DXB-DEL,yes,current,2027-01-10 2027-01-11,
+      3,LHR-DXB DXB-DEL,yes,current,2027-01-10 2027-01-11,
+
+      """
+    expect run_command(
+      "resolve - --airports airports --scanned 2027-01-09",
+      input: lines.join("\n"),
+    ) == CommandResult { stdout }
+  })
+}
+
+test "a second barcode counts if it has a slash in its name or follows the last flight"
+    with scenarios {
+  with_samples(() => {
+    lines = [
+      "M1DOE/JANE            EABC123 LHRJFKXY 0123 010Y012A0034 1FF>600M1SUKARNO             EABC123 JFKLHRXY 0123 020Y012A0034 100",
+      "M2DOE/JANE            EABC123 LHRJFKXY 0123 010Y012A0034 11B>600M1DOE/JANE            EABC123 JFKLHRXY 0123 020Y012A0034 100",
+      "M1DOE/JANE            EABC123 LHRJFKXY 0123 010Y012A0034 100^108GIWVC5EHM1SUKARNO             EABC123 JFKLHRXY 0123 020Y012A0034 100",
+    ]
+    stderr = """
+      passdate: line 1: the line holds more than one barcode
+      passdate: line 2: the line holds more than one barcode
+      passdate: line 3: the line holds more than one barcode
+
+      """
+    expect run_command(
+      "resolve - --airports airports --scanned 2027-01-09",
+      input: lines.join("\n"),
+    ) == CommandResult { exit_code: 1, stdout: report.resolve_header, stderr }
+  })
+}
+
 test "a bad file or date stops the command before it prints" with scenarios {
   with_samples(() => {
     write_file("twice", "airport,offset\nLHR,+00:00\nLHR,+01:00\n")
