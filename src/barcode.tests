@@ -270,6 +270,41 @@ test "a frequent flyer number that begins like a barcode isn't one, wherever it 
     == Pass { flights: there_and_back, issued: none }
 }
 
+// What an airline's own fields could hold that looks like part of a barcode, apart from a slash.
+type Decoy = header(Digit) | flight | blanks(Small) | other(NoSlash)
+type NoSlash = List<u8> where it.size <= 20 and not it.has('/')
+type Decoys = List<Decoy> where it.size <= 4
+
+fn Decoy.text(self) -> List<u8> {
+  match self {
+    :header(count) => concat(["M{count}234567", " ".repeat(15)])
+    :flight => concat(["ABCDEFGDELDXBXYZ00123009Y012A0034 100"])
+    :blanks(count) => concat([" ".repeat(count)])
+    :other(bytes) => concat([bytes])
+  }
+}
+
+// A flight whose fields are filled to their ends can also be read a few bytes out of place.
+fn with_full_fields(barcode: [u8]) -> List<u8> {
+  barcode.replace("ABC123 ", "ABCDEFG").replace("XY 0123 ", "XYZ00101").replace("0034 1", "000341")
+}
+
+test "a pass is read whatever comes before its last flight, if that has no slash" (
+  written: Flights,
+  decoys: Decoys,
+  is_full: Bool,
+) {
+  flights = pass_of(written, none).flights
+  for blanks in 0..40 {
+    section = concat([">600M1", decoys.flat_map(decoy => decoy.text()), " ".repeat(blanks)])
+    var sections = List.filled(flights.size - 1, section)
+    sections.push([])
+    line = with_sections(flights, sections)
+    expect parse(if is_full { with_full_fields(line) } else { line })
+      == Pass { flights, issued: none }
+  }
+}
+
 test "a barcode that's joined on inside a flight isn't taken for a trimmed section" {
   // The first lacks its last four bytes, so DE falls where its section's size should be.
   first = barcode_of([("LHRJFK", 5)]).first_bytes(56)
