@@ -12,7 +12,7 @@
 6. A printed row says just what was decided about my pass, and an undated one gives a true reason.
 7. Trimming a readable barcode's trailing spaces never changes its rows.
 8. A pass whose issue date can't be read gets just the answer that it would get with none.
-9. A readable barcode that follows another on a line is never dropped in silence, unless it has no slash in its name and its flights fall exactly where the first one's should be.
+9. A readable barcode that follows a whole one on a line is never dropped in silence, whatever its name. If it has a slash in its name, that holds whatever it follows.
 10. In a wallet, as today moves on, my pass's dates never change, and once it's hidden it never comes back, unless I scan it again.
 11. A pass with a next flight is always visible, and never listed below one whose next flight is later or that has none.
 12. Every readable line of a wallet is in exactly one row, and shuffling the lines changes nothing but line numbers and the order of ties.
@@ -35,7 +35,7 @@ In a wallet, a pass's plausible readings are those that all its lines share, lea
 - A sweep judges each scan date afresh, so a pass with no issue date can be listed for each year in the range.
 - A barcode has 1 to 9 flights. A bad airport, flight day or size of a flight's own section is damage, and so is stray text after the last flight. Nothing that an extra section holds is, apart from a second barcode. The signature isn't checked.
 - If a line ends inside the last flight's extra section, after the two digits of its size, the missing characters are read as spaces. An issue date that's there in full is still used. A line that ends any earlier is cut short.
-- A line ends in LF or CR LF. If a second readable barcode begins anywhere in it, even in an earlier flight's extra section, it's reported as damaged, and none of its passes gets a row. If the first barcode can't be read either, the message gives that fault.
+- A line ends in LF or CR LF. If it holds a second barcode and the first can't be read, the message gives the first one's fault.
 - Blank lines are skipped, but count in line numbers. Passengers' names and booking codes are never printed.
 - Each airport has one offset, whatever the season, and may be listed only once. An offset is written like +05:30, from -12:00 to +14:00.
 - Dates run from the year 0 to 9999, and a reading that leaves those years isn't plausible.

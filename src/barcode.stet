@@ -3,7 +3,7 @@
 import cursor { Cursor }
 import time { Date }
 import ./calendar { DayOfYear }
-import ./shared_lines { flight_count, flight_start, has_every_flight }
+import ./shared_lines { counts_as_second, flight_count, flight_start, has_every_flight }
 
 pub type Airport = Text
   where it.size == 3 and it.bytes.all(letter => letter is 'A'..='Z'),
@@ -37,31 +37,28 @@ pub table Problem | message: LogLine {
   no_saved_date   | "the line doesn't begin with a saved date"
 }
 
-// M, the count of flights, the passenger's name and the kind of ticket.
-const header_size = 23
-
-// A pass, the position at which each of its flights begins, and the text after the last one.
-data Layout { pass: Pass, flight_starts: List<Size>, rest: [u8] }
+// A pass, the position at which its last flight begins, and the text after that flight.
+data Layout { pass: Pass, last_flight_start: Size, rest: [u8] }
 
 pub fn parse(line: [u8]) -> Pass {
   claim never panics
   claim if succeeds { begins_with_pass(line) and has_every_flight(line) }
+  claim (fails :second_barcode)
+    == (begins_with_pass(line) and any start in 1..line.size {
+      begins_with_pass(line[start..]) and counts_as_second(line, start)
+    })
 
-  // Another barcode only goes unnoticed if it shares a flight, and its name has no slash.
-  claim every start in 1..line.size {
-    if succeeds and begins_with_pass(line[start..]) {
-      not line[start..].first_items(23).has('/')
-        and any index in 0..flight_count(line) { flight_start(line, index) == start + 23 }
-    }
-  }
-
-  Layout { pass, flight_starts, rest } = read_layout(line)
+  Layout { pass, last_flight_start, rest } = read_layout(line)
 
   // Any part may be miscounted or cut short, so no size can say where another barcode begins.
   var at = 0
   while line[at + 1..].find('M') is some(skipped) {
+    invariant every start in 1..=at {
+      not (begins_with_pass(line[start..]) and counts_as_second(line, start))
+    }
+
     at += 1 + skipped
-    if begins_with_pass(line[at..]) and not is_lookalike(line, at, flight_starts) {
+    if begins_with_pass(line[at..]) and (at >= last_flight_start or has_slash_in_name(line[at..])) {
       fail Problem.second_barcode
     }
   }
@@ -83,22 +80,18 @@ fn begins_with_pass(text: [u8]) -> Bool {
   true
 }
 
-// A field such as the frequent flyer number M1234 can fall where it turns the pass's own next
-// flight into a barcode. Only the slash in a passenger's name tells a real header from that.
-fn is_lookalike(line: [u8], at: Size, flight_starts: [Size]) -> Bool {
-  require at <= line.size
-
-  flight_starts.any(start => start == at + header_size)
-    and not line[at..].first_items(header_size).has('/')
-}
+// Before the last flight, a field such as the frequent flyer number M1234 can turn the pass's own
+// later flights into a barcode. Only the slash in a passenger's name tells a real header from that.
+fn has_slash_in_name(barcode: [u8]) -> Bool { barcode.slice(2, 22) is some(name) and name.has('/') }
 
 // Reads up to the signature.
 fn read_layout(text: [u8]) -> Layout {
+  claim never (fails :second_barcode)
   claim if succeeds {
     has_every_flight(text)
       and text[0] == 'M'
-      and result.flight_starts.size == flight_count(text)
-      and every index, start in result.flight_starts { start == flight_start(text, index) }
+      and flight_count(text) > 0
+      and result.last_flight_start == flight_start(text, flight_count(text) - 1)
   }
 
   var fields = cursor.new(text)
@@ -107,23 +100,21 @@ fn read_layout(text: [u8]) -> Layout {
   if count == 0 { fail Problem.not_a_pass }
   _ = next(edit fields, 21)  // passenger's name, kind of ticket
 
-  var flight_starts: List<Size> = [fields.position()]
+  var last_flight_start = fields.position()
   var flights: List<Flight> = [next_flight(edit fields)]
   issued = parse_issue_date(next_section(edit fields, is_last: count == 1))
   for index in 1..count {
-    invariant flight_starts.size == index
+    invariant last_flight_start == flight_start(text, index - 1)
     invariant fields.position() <= text.size and fields.rest == text[fields.position()..]
     invariant if index < count { fields.position() == flight_start(text, index) }
-    invariant every done, start in flight_starts {
-      start == flight_start(text, done) and start + 37 <= text.size
-    }
+    invariant every done in 0..index { flight_start(text, done) + 37 <= text.size }
 
-    flight_starts.push(fields.position())
+    last_flight_start = fields.position()
     flights.push(next_flight(edit fields))
     _ = next_section(edit fields, is_last: index == count - 1)
   }
 
-  Layout { pass: Pass { flights, issued }, flight_starts, rest: fields.rest }
+  Layout { pass: Pass { flights, issued }, last_flight_start, rest: fields.rest }
 }
 
 fn next(edit fields: Cursor, size: Int) -> [u8] {

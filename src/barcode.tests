@@ -211,7 +211,7 @@ fn ends_with_header(section: [u8], flights_left: Int) -> Bool {
   header.size == 23
     and header[0] == 'M'
     and 1 <= Int(header[1]) - Int('0') <= flights_left
-    and header.has('/')
+    and header[2..22].has('/')
 }
 
 test "trimming a barcode's trailing spaces doesn't change how it's read" (padded: Padded) {
@@ -251,11 +251,27 @@ const there_and_back = [
   Flight { origin: "JFK", destination: "LHR", day: 20 },
 ]
 
-test "a second barcode is noticed in any flight's section, whatever its name" {
-  second = barcode_of([("DELDXB", 9)]).replace("DOE/JANE", each("DOE/JANE", "SUKARNO "))
-  var sections: List<List<u8>> = [[], []]
-  sections[each(0, 1)] = concat([">600", second])
-  expect parse(with_sections(there_and_back, sections)) fails :second_barcode
+test "a second barcode is noticed in the last section, and in an earlier one by its name's slash" {
+  named = concat([">600", barcode_of([("DELDXB", 9)])])
+  expect parse(with_sections(there_and_back, [named, []])) fails :second_barcode
+  expect parse(with_sections(there_and_back, [[], named])) fails :second_barcode
+
+  // The last of these has its slash just after the name.
+  unnamed =
+    named.replace("DOE/JANE            E", each("SUKARNO             E", "SUKARNO             /"))
+  expect parse(with_sections(there_and_back, [[], unnamed])) fails :second_barcode
+  expect parse(with_sections(there_and_back, [unnamed, []]))
+    == Pass { flights: there_and_back, issued: none }
+}
+
+test "a barcode with no slash counts from the first byte of the last flight" {
+  // Each ending is both the last flight, with its section, and a barcode that's readable alone.
+  first = barcode_of([("LHRJFK", 5), ("JFKLHR", 20)]).first_bytes(58)
+  at_flight = "M1AAAAAJFKLHRXY 0123 020AAAAAADELDXBBY 0123 009Y012A0034 100"
+  expect parse(first + "00" + at_flight) fails :second_barcode
+  just_before = "M1AAAAAAJFKLHRXY 0123 020AAAAADELDXBBB 0123 009Y012A0034 100"
+  expect parse(just_before) succeeds
+  expect parse(first + "01" + just_before).flights == there_and_back
 }
 
 test "a second barcode can't pass its flight off as the first one's" {

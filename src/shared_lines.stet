@@ -18,6 +18,12 @@ pub spec fn has_every_flight(text: [u8]) -> Bool {
     and every index in 0..flight_count(text) { flight_start(text, index) + 37 <= text.size }
 }
 
+// Whether a readable barcode that begins here makes the line count as damaged.
+pub spec fn counts_as_second(line: [u8], start: Int) -> Bool {
+  start >= flight_start(line, flight_count(line) - 1)
+    or line.slice(start + 2, start + 22) is some(name) and name.has('/')
+}
+
 // A readable barcode that follows another is never dropped in silence, whatever lies between them.
 pub proof fn second_barcode_is_refused(line: [u8], first_end: Int, second_start: Int) {
   require 0 <= first_end <= second_start <= line.size
@@ -25,7 +31,7 @@ pub proof fn second_barcode_is_refused(line: [u8], first_end: Int, second_start:
     parse(line) fails _
   }
 
-  // The first barcode's flights stay where they were, so the second can't share one.
+  // The first barcode's flights stay where they were, so the second begins after them.
   spec first = line[..first_end]
   prove every index in 0..flight_count(line) {
     if flight_start(first, index) <= first_end {
