@@ -277,6 +277,51 @@ test "a second barcode counts if it has a slash in its name or follows the last 
   })
 }
 
+test "a name in UTF-8 may be padded by characters or by bytes" with scenarios {
+  with_samples(() => {
+    lines = [
+      "M1MÜLLER/JANE         EABC123 LHRJFKXY 0123 010Y012A0034 100",
+      "M1MÜLLER/JANE        EABC123 LHRJFKXY 0123 010Y012A0034 100",
+      "M1NGUYỄN/THỊ          EABC123 DELLHRXY 0123 170Y012A0034 10B>6070WW7009",
+      "M1GARCÍA MUÑOZ/MARÍA ÉEABC123 LHRJFKXY 0123 010Y012A0034 100",
+      "M1MÜLLER/JANE         EABCDEFGLHRJFKXY 00123010Y012A0034 100",
+    ]
+    stdout = """
+      line,flights,visible,status,dates,reason
+      1,LHR-JFK,yes,current,2027-01-10,
+      2,LHR-JFK,yes,current,2027-01-10,
+      3,DEL-LHR,yes,current,2027-06-19,
+      4,LHR-JFK,yes,current,2027-01-10,
+      5,LHR-JFK,yes,current,2027-01-10,
+
+      """
+    expect run_command(
+      "resolve - --airports airports --scanned 2027-01-09",
+      input: lines.join("\n"),
+    ) == CommandResult { stdout }
+  })
+}
+
+test "a second barcode is noticed if either has an accent in its name" with scenarios {
+  with_samples(() => {
+    lines = [
+      "M1DOE/JANE            EABC123 LHRJFKXY 0123 010Y012A0034 100^108GIWVC5EH\rM1MÜLLER/JANE         EABC123 JFKLHRXY 0123 020Y012A0034 100",
+      "M1MÜLLER/JANE        EABC123 LHRJFKXY 0123 010Y012A0034 100^108GIWVC5EHM1BJÖRK               EABC123 JFKLHRXY 0123 020Y012A0034 100",
+      "M1MÜLLER/JANE         EABC123 LHRJFKXY 0123 010Y012A0034 100^108GIWVC5EHM1MÜLLER/JANE        EABC123 JFKLHRXY 0123 020Y012A0034 100",
+    ]
+    stderr = """
+      passdate: line 1: the line holds more than one barcode
+      passdate: line 2: the line holds more than one barcode
+      passdate: line 3: the line holds more than one barcode
+
+      """
+    expect run_command(
+      "resolve - --airports airports --scanned 2027-01-09",
+      input: lines.join("\n"),
+    ) == CommandResult { exit_code: 1, stdout: report.resolve_header, stderr }
+  })
+}
+
 test "a bad file or date stops the command before it prints" with scenarios {
   with_samples(() => {
     write_file("twice", "airport,offset\nLHR,+00:00\nLHR,+01:00\n")
@@ -350,6 +395,25 @@ test "sweep reads trimmed passes and odd issue dates too" with scenarios {
     expect run_command(
       "sweep - --airports airports --from 2026-12-01 --to 2027-01-31",
       input: barcodes.join("\n"),
+    ) == CommandResult { stdout }
+  })
+}
+
+test "sweep reads an accent and a frequent flyer number too" with scenarios {
+  with_samples(() => {
+    lines = [
+      "M1MÜLLER/JANE         EABC123 LHRJFKXY 0123 010Y012A0034 100",
+      "M2DOE/JANE            EABCDEFGLHRDXBXY 0123 010Y012A0034 142>60B0WW6353BXY 2A12512345678900 XY XY M1234567         20KN0000000ABCDEFGDXBDELXY 0123 011Y012A0034 100",
+    ]
+    stdout = """
+      line,flights,hidden_from,hidden_to,old_date,status,dates,reason
+      1,LHR-JFK,2026-12-01,2026-12-31,2026-01-10,current,2027-01-10,
+      2,LHR-DXB DXB-DEL,2026-12-17,2026-12-31,2026-01-11,current,2027-01-10 2027-01-11,
+
+      """
+    expect run_command(
+      "sweep - --airports airports --from 2026-12-01 --to 2027-01-31",
+      input: lines.join("\n"),
     ) == CommandResult { stdout }
   })
 }
@@ -644,6 +708,25 @@ test "a wallet gives repeated scans one row" with scenarios {
 
       """
     expect run_wallet_on(lines, "2026-12-20") == CommandResult { stdout }
+  })
+}
+
+test "a wallet reads names with accents, and tells them apart" with scenarios {
+  with_samples(() => {
+    lines = [
+      "2026-12-20,M3DOE/JANE            EABC123 JFKLHRXY 0123 170Y012A0034 100ABC123 LHRDXBXY 0123 171Y012A0034 100ABC123 DXBDELXY 0123 172Y012A0034 100",
+      "2027-06-18,M2MÜLLER/JANE         EABC123 LHRDXBXY 0123 170Y012A0034 100ABC123 DXBDELXY 0123 170Y012A0034 100",
+      "2027-06-19,M2MÜLLER/JANE         EABC123 LHRDXBXY 0123 170Y012A0034 100ABC123 DXBDELXY 0123 170Y012A0034 100",
+      "2027-06-19,M2MÖLLER/JANE         EABC123 LHRDXBXY 0123 170Y012A0034 100ABC123 DXBDELXY 0123 170Y012A0034 100",
+    ]
+    stdout = """
+      lines,flights,visible,status,dates,reason,next_flight,next_date
+      1,JFK-LHR LHR-DXB DXB-DEL,yes,uncertain,2026-06-19 2026-06-20 2026-06-21 or 2027-06-19 2027-06-20 2027-06-21,,JFK-LHR LHR-DXB DXB-DEL,2027-06-19 2027-06-20 2027-06-21
+      2 3,LHR-DXB DXB-DEL,no,expired,2027-06-19 2027-06-19,,,
+      4,LHR-DXB DXB-DEL,no,expired,2027-06-19 2027-06-19,,,
+
+      """
+    expect run_wallet_on(lines, "2027-06-20", keep: "0") == CommandResult { stdout }
   })
 }
 
