@@ -328,6 +328,49 @@ test "a barcode that's joined on inside a flight isn't taken for a trimmed secti
   expect parse(first + second) fails :second_barcode
 }
 
+// Characters of each size in UTF-8, and an accent that combines with the one before.
+type NamePart = Int where 0 <= it < 8
+const name_parts: List<Text> = ["A", "M", " ", "/", "Ü", "Ễ", "𠮷", "\u{308}"]
+
+// Padding by bytes may cut a character in two. Latin-1 stands for any 20 bytes that aren't UTF-8.
+type Name = by_characters([NamePart; 20]) | by_bytes([NamePart; 20]) | latin_1([NamePart; 20])
+
+fn Name.field(self) -> List<u8> {
+  match self {
+    :by_characters(parts) => concat([parts.map(part => name_parts[part]).join("")])
+    :by_bytes(parts) => Name.by_characters(parts).field()[..20]
+    :latin_1(parts) => parts.map(part => name_parts[part][0])
+  }
+}
+
+fn with_name(barcode: [u8], name: Name) -> List<u8> {
+  concat([barcode[..2], name.field(), barcode[22..]])
+}
+
+test "a pass has the same flights and issue date, whatever its name and however that's padded" (
+  drawn: Drawn,
+  padded: Padded,
+  name: Name,
+) {
+  expect parse(with_name(drawn.barcode(), name)) == drawn.pass()
+  expect parse(with_name(with_full_fields(padded.barcode()), name)) == padded.pass()
+  expect parse(with_name(padded.barcode(), name).trim_end()) == padded.pass()
+}
+
+test "a barcode that follows a whole one is noticed, whatever their names" (
+  first: Drawn,
+  separator: Separator,
+  second: Drawn,
+  names: [Name; 2],
+) {
+  line = concat([
+    with_name(first.barcode(), names[0]),
+    separator.text,
+    with_name(second.barcode(), names[1]),
+  ])
+  expect parse(line) fails :second_barcode
+}
+
 test "a changed byte is read or refused, with no panic" (position: u8, byte: u8) {
   var damaged = copy full.bytes
   damaged[Int(position) % damaged.size] = byte
