@@ -2,6 +2,7 @@
 
 ## Open questions
 - **Should `--keep 0` hide a pass whose last flight may not have left yet?** Today is in UTC, so March 11 begins at 19:00 on March 10 in New York. The ticket's count of days would then hide the pass for that evening's flight from JFK, which is still its next flight. That breaks rules 4 and 11, so I keep those: a pass stays `current` while it has a next flight. This only matters with `--keep 0`, for one day, when the last flight leaves an airport that's behind UTC.
+- **Which count should win when a barcode's flights can be read both ways?** The ticket says characters, so I follow that. But rule 16 then fails for a name that's padded by bytes, if its flights can also be read out of place. `M1MÜLLER/JANE        EABC123 LHRJFKXYZ0123 0101012A0034 103E` gives HRJ-FKX. That takes a barcode that breaks the standard, as this one does with a digit for its cabin. Preferring bytes would instead break line 5 of the ticket's fourth case.
 
 ## Rules that always hold
 1. Day 366 is never placed in a year that lacks it, and every date has the day number that's in the barcode.
@@ -19,6 +20,7 @@
 13. A larger `--keep` never hides a pass that a smaller one shows.
 14. `--keep` never changes my pass's dates.
 15. If my pass is dated truly and isn't uncertain, a wallet names each of its flights on the UTC day that it leaves.
+16. An accent in my name never changes my pass's flights or dates, whether the name is padded by characters or by bytes. The open question has the one exception.
 
 In a wallet, a pass's plausible readings are those that all its lines share, leaving aside lines that have none. If they share none, it has every reading that any of them has.
 
@@ -36,6 +38,7 @@ In a wallet, a pass's plausible readings are those that all its lines share, lea
 - A barcode has 1 to 9 flights. A bad airport, flight day or size of a flight's own section is damage, and so is stray text after the last flight. Nothing that an extra section holds is, apart from a second barcode. The signature isn't checked.
 - If a line ends inside the last flight's extra section, after the two digits of its size, the missing characters are read as spaces. An issue date that's there in full is still used. A line that ends any earlier is cut short.
 - A line ends in LF or CR LF. If it holds a second barcode and the first can't be read, the message gives the first one's fault.
+- A readable barcode that follows a whole one always counts as a second, by rule 9. That holds even with no slash in its name, where the whole line can be read with the first name counted in characters and a last flight that begins later.
 - Blank lines are skipped, but count in line numbers. Passengers' names and booking codes are never printed.
 - Each airport has one offset, whatever the season, and may be listed only once. An offset is written like +05:30, from -12:00 to +14:00.
 - Dates run from the year 0 to 9999, and a reading that leaves those years isn't plausible.

@@ -3,7 +3,10 @@
 import cursor { Cursor }
 import time { Date }
 import ./calendar { DayOfYear }
-import ./shared_lines { counts_as_second, flight_count, flight_start, has_every_flight }
+import ./barcode_rules {
+  characters_end, counts_as_second, flight_count, flight_start, has_flights, has_flights_after,
+  has_route_and_day, is_flight, name_end,
+}
 
 pub type Airport = Text
   where it.size == 3 and it.bytes.all(letter => letter is 'A'..='Z'),
@@ -37,28 +40,30 @@ pub table Problem | message: LogLine {
   no_saved_date   | "the line doesn't begin with a saved date"
 }
 
-// A pass, the position at which its last flight begins, and the text after that flight.
-data Layout { pass: Pass, last_flight_start: Size, rest: [u8] }
+// The passenger's name follows M and the count of flights.
+const name_start = 2
+const name_length = 20
+
+// A pass, its passenger's name, where its last flight begins, and the text after that flight.
+data Layout { pass: Pass, name: [u8], last_flight_start: Size, rest: [u8] }
 
 pub fn parse(line: [u8]) -> Pass {
   claim never panics
-  claim if succeeds { begins_with_pass(line) and has_every_flight(line) }
+  claim if succeeds { has_flights(line) }
+  claim if has_flights(line) { succeeds or fails :second_barcode | :trailing_text }
   claim (fails :second_barcode)
-    == (begins_with_pass(line) and any start in 1..line.size {
-      begins_with_pass(line[start..]) and counts_as_second(line, start)
-    })
+    == (has_flights(line) and any start in 1..line.size { counts_as_second(line, start) })
 
-  Layout { pass, last_flight_start, rest } = read_layout(line)
+  Layout { pass, last_flight_start, rest, .. } = read_layout(line)
 
   // Any part may be miscounted or cut short, so no size can say where another barcode begins.
   var at = 0
   while line[at + 1..].find('M') is some(skipped) {
-    invariant every start in 1..=at {
-      not (begins_with_pass(line[start..]) and counts_as_second(line, start))
-    }
+    invariant every start in 1..=at { not counts_as_second(line, start) }
 
     at += 1 + skipped
-    if begins_with_pass(line[at..]) and (at >= last_flight_start or has_slash_in_name(line[at..])) {
+    if is_second_barcode(line, at, last_flight_start) {
+      prove 1 <= at < line.size and counts_as_second(line, at)
       fail Problem.second_barcode
     }
   }
@@ -75,46 +80,102 @@ pub fn parse_scan(line: [u8]) -> Scan {
   Scan { saved, identity: Identity { text: text.trim_end_chars(" ") }, pass: parse(text) }
 }
 
-fn begins_with_pass(text: [u8]) -> Bool {
-  _ = read_layout(text) catch _ { return false }
+fn is_second_barcode(line: [u8], at: Size, last_flight_start: Size) -> Bool {
+  require at <= line.size
+  proved require last_flight_start == flight_start(line, name_end(line), flight_count(line) - 1)
+  claim result == counts_as_second(line, at)
+
+  second = read_layout(line[at..]) catch _ { return false }
+
+  // Before the last flight, a field such as the frequent flyer number M1234 can turn the pass's own
+  // later flights into a barcode. Only the slash in a passenger's name tells a real one from that.
+  if at >= last_flight_start or second.name.has('/') { return true }
+
+  // Counting the first name in characters may have moved the last flight past a whole barcode.
+  _ = read_layout(line[..at]) catch _ { return false }
   true
 }
 
-// Before the last flight, a field such as the frequent flyer number M1234 can turn the pass's own
-// later flights into a barcode. Only the slash in a passenger's name tells a real header from that.
-fn has_slash_in_name(barcode: [u8]) -> Bool { barcode.slice(2, 22) is some(name) and name.has('/') }
-
-// Reads up to the signature.
+// Reads up to the signature. A name is counted in characters if that works, and otherwise in bytes.
 fn read_layout(text: [u8]) -> Layout {
+  claim succeeds == has_flights(text)
   claim never (fails :second_barcode)
   claim if succeeds {
-    has_every_flight(text)
-      and text[0] == 'M'
-      and flight_count(text) > 0
-      and result.last_flight_start == flight_start(text, flight_count(text) - 1)
+    result.name == text[2..name_end(text)]
+      and result.last_flight_start == flight_start(text, name_end(text), flight_count(text) - 1)
+  }
+
+  proof barcode_rules.ascii_characters_are_bytes(text, 20)
+  is_ascii = text.first_items(name_start + name_length).is_ascii()
+  if not is_ascii and utf8_name_size(text) is some(size) {
+    return read_fields(text, size) catch _ { read_fields(text, name_length) }
+  }
+
+  read_fields(text, name_length)
+}
+
+// How many bytes the name has if it's counted in characters, or none if those aren't valid UTF-8.
+fn utf8_name_size(text: [u8]) -> Size? {
+  claim if result is some(size) {
+    characters_end(text, 20) == 2 + size
+  } else {
+    characters_end(text, 20) is none
+  }
+
+  var size = 0
+  for done in 0..name_length {
+    invariant characters_end(text, done) == 2 + size
+
+    (_, width) = try text.decode_char(name_start + size)
+    size += width
+  }
+
+  size
+}
+
+fn read_fields(text: [u8], name_size: Size) -> Layout {
+  claim succeeds == has_flights_after(text, 2 + name_size)
+  claim never (fails :second_barcode)
+  claim if succeeds {
+    result.name == text[2..2 + name_size]
+      and result.last_flight_start == flight_start(text, 2 + name_size, flight_count(text) - 1)
   }
 
   var fields = cursor.new(text)
   if next(edit fields, 1) != "M".bytes { fail Problem.not_a_pass }
   count = next(edit fields, 1).parse_digits(10) else fail Problem.not_a_pass
   if count == 0 { fail Problem.not_a_pass }
-  _ = next(edit fields, 21)  // passenger's name, kind of ticket
+  name = next(edit fields, name_size)
+  _ = next(edit fields, 1)  // kind of ticket
 
   var last_flight_start = fields.position()
+  prove if has_flights_after(text, 2 + name_size) { is_flight(text, last_flight_start) }
+  prove if has_flights_after(text, 2 + name_size) and count > 1 {
+    is_flight(text, flight_start(text, 2 + name_size, 1))
+  }
+
   var flights: List<Flight> = [next_flight(edit fields)]
   issued = parse_issue_date(next_section(edit fields, is_last: count == 1))
   for index in 1..count {
-    invariant last_flight_start == flight_start(text, index - 1)
+    invariant last_flight_start == flight_start(text, 2 + name_size, index - 1)
     invariant fields.position() <= text.size and fields.rest == text[fields.position()..]
-    invariant if index < count { fields.position() == flight_start(text, index) }
-    invariant every done in 0..index { flight_start(text, done) + 37 <= text.size }
+    invariant if index < count {
+      fields.position() == flight_start(text, 2 + name_size, index)
+    }
+
+    invariant every done in 0..index { is_flight(text, flight_start(text, 2 + name_size, done)) }
 
     last_flight_start = fields.position()
+    prove if has_flights_after(text, 2 + name_size) { is_flight(text, last_flight_start) }
+    prove if has_flights_after(text, 2 + name_size) and count > index + 1 {
+      is_flight(text, flight_start(text, 2 + name_size, index + 1))
+    }
+
     flights.push(next_flight(edit fields))
     _ = next_section(edit fields, is_last: index == count - 1)
   }
 
-  Layout { pass: Pass { flights, issued }, last_flight_start, rest: fields.rest }
+  Layout { pass: Pass { flights, issued }, name, last_flight_start, rest: fields.rest }
 }
 
 fn next(edit fields: Cursor, size: Int) -> [u8] {
@@ -132,6 +193,8 @@ fn next_section(edit fields: Cursor, is_last: Bool) -> Section {
 }
 
 fn next_flight(edit fields: Cursor) -> Flight {
+  claim succeeds == has_route_and_day(old fields.rest)
+
   _ = next(edit fields, 7)  // booking code
   origin = parse_airport(next(edit fields, 3)) else fail Problem.bad_airport
   destination = parse_airport(next(edit fields, 3)) else fail Problem.bad_airport

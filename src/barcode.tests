@@ -371,6 +371,37 @@ test "a barcode that follows a whole one is noticed, whatever their names" (
   expect parse(line) fails :second_barcode
 }
 
+test "a name is counted in bytes if its flights can't be read in characters, with that fault" {
+  by_characters = barcode_of([("LHRJFK", 5)]).replace("DOE", "DÖE")
+  expect parse(by_characters.replace("005", "367")) fails :bad_airport
+  expect parse(by_characters + "X") fails :trailing_text
+  by_bytes = by_characters.replace("JANE ", "JANE")
+  expect parse(by_bytes.replace("005", "367")) fails :bad_day
+}
+
+test "an accent in any other field is counted in bytes" {
+  barcode = barcode_of([("LHRJFK", 5)]).replace("DOE", each("DOE", "DÖE"))
+  expect parse(barcode.replace("ABC123 ", "ÄBC123")).flights == there_and_back[..1]
+  expect parse(barcode.replace("ABC123 ", "ÄBC123 ")) fails :bad_airport
+}
+
+test "a second barcode's slash may be anywhere in its 20 characters" {
+  second = barcode_of([("DELDXB", 9)]).replace("DOE/JANE            ", "É".repeat(19) + "/")
+  expect parse(with_sections(there_and_back, [concat([second]), []])) fails :second_barcode
+}
+
+test "a whole barcode can't hide the next by being counted in characters once that's joined on" {
+  // Read a byte further on, its first section's size is 3E, which leads to the next one's flight.
+  first = "M2MÜLLER/JANE        EABC123 LHRJFKXYZ0123 0051012A0034 103E  "
+    + "ABC123 JFKLHRXY 0123 020Y012A0034 100"
+  second = barcode_of([("DELDXB", 9)]).replace("DOE/JANE", "SUKARNO ")
+  expect parse(first).flights == there_and_back
+  expect parse(first + second) fails :second_barcode
+
+  // With the next one damaged, the first really is read that way.
+  expect parse(first + second.replace("M1", "M0")).flights[1].origin == "DEL"
+}
+
 test "a changed byte is read or refused, with no panic" (position: u8, byte: u8) {
   var damaged = copy full.bytes
   damaged[Int(position) % damaged.size] = byte

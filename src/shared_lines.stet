@@ -1,47 +1,55 @@
-// What's promised of a line that holds two barcodes, and the definitions that its proof uses.
+// What's promised of a line that holds two barcodes.
 import ./barcode { parse }
-
-pub spec fn flight_count(text: [u8]) -> Int { text.slice(1, 2)?.parse_digits(10) else 0 }
-
-// Where the sizes of the sections before it put a flight. Each flight has 37 bytes before its
-// section, and the last two are the size.
-pub spec fn flight_start(text: [u8], index: Int) -> Int {
-  claim result >= 23
-
-  if index <= 0 { return 23 }
-  before = flight_start(text, index - 1)
-  before + 37 + (text.slice(before + 35, before + 37)?.parse_digits(16) else 0)
-}
-
-pub spec fn has_every_flight(text: [u8]) -> Bool {
-  text.size >= 23
-    and every index in 0..flight_count(text) { flight_start(text, index) + 37 <= text.size }
-}
-
-// Whether a readable barcode that begins here makes the line count as damaged.
-pub spec fn counts_as_second(line: [u8], start: Int) -> Bool {
-  start >= flight_start(line, flight_count(line) - 1)
-    or line.slice(start + 2, start + 22) is some(name) and name.has('/')
+import ./barcode_rules {
+  characters_end, counts_as_second, flight_count, flight_start, has_flights, has_flights_after,
+  has_slash_in_name, name_end,
 }
 
 // A readable barcode that follows another is never dropped in silence, whatever lies between them.
 pub proof fn second_barcode_is_refused(line: [u8], first_end: Int, second_start: Int) {
   require 0 <= first_end <= second_start <= line.size
   claim if parse(line[..first_end]) succeeds and parse(line[second_start..]) succeeds {
-    parse(line) fails _
+    parse(line) fails :second_barcode
   }
 
-  // The first barcode's flights stay where they were, so the second begins after them.
-  spec first = line[..first_end]
-  prove every index in 0..flight_count(line) {
-    if flight_start(first, index) <= first_end {
-      flight_start(line, index) == flight_start(first, index)
-    }
+  more_text_keeps_the_flights(line[..second_start], first_end)
+  more_text_keeps_the_flights(line, first_end)
+  prove line[..second_start][..first_end] == line[..first_end]
+  prove if has_flights(line[..first_end]) and has_flights(line[second_start..]) {
+    0 < second_start < line.size and counts_as_second(line, second_start)
   }
 }
 
 // If it has a slash in its name, that holds after any text at all, such as part of a barcode.
 pub proof fn named_barcode_is_refused(line: [u8], start: Int) {
-  require 0 < start <= line.size - 22 and line[start + 2..start + 22].has('/')
+  require 0 < start <= line.size and has_slash_in_name(line[start..])
   claim if parse(line[start..]) succeeds { parse(line) fails _ }
+
+  prove if has_flights(line[start..]) { counts_as_second(line, start) }
+}
+
+// The longer text's name may be counted another way, but only if its flights can be read that way.
+proof fn more_text_keeps_the_flights(text: [u8], end: Int) {
+  require 0 <= end <= text.size
+  claim if has_flights(text[..end]) { has_flights(text) }
+
+  spec first = text[..end]
+  same_characters(text, end, 20)
+  if has_flights(first) {
+    prove flight_count(text) == flight_count(first)
+    prove every index in 0..flight_count(first) {
+      if flight_start(first, name_end(first), index) <= end {
+        flight_start(text, name_end(first), index) == flight_start(first, name_end(first), index)
+      }
+    }
+
+    prove has_flights_after(text, name_end(first))
+  }
+}
+
+proof fn same_characters(text: [u8], end: Int, count: Int) {
+  require 0 <= end <= text.size
+  claim if characters_end(text[..end], count) is some(at) { characters_end(text, count) == at }
+
+  if count > 0 { same_characters(text, end, count - 1) }
 }
