@@ -4,8 +4,8 @@ import cursor { Cursor }
 import time { Date }
 import ./calendar { DayOfYear }
 import ./barcode_rules {
-  characters_end, counts_as_second, flight_count, flight_start, has_flights, has_flights_after,
-  has_route_and_day, is_flight, name_end,
+  are_flights_after, characters_end, counts_as_second, flight_count, flight_start, has_flights,
+  has_flights_after, has_route_and_day, is_flight, name_end, spells,
 }
 
 pub type Airport = Text
@@ -49,7 +49,10 @@ data Layout { pass: Pass, name: [u8], last_flight_start: Size, rest: [u8] }
 
 pub fn parse(line: [u8]) -> Pass {
   claim never panics
-  claim if succeeds { has_flights(line) }
+  claim if succeeds {
+    has_flights(line) and are_flights_after(result.flights, line, name_end(line))
+  }
+
   claim if has_flights(line) { succeeds or fails :second_barcode | :trailing_text }
   claim (fails :second_barcode)
     == (has_flights(line) and any start in 1..line.size { counts_as_second(line, start) })
@@ -102,6 +105,7 @@ fn read_layout(text: [u8]) -> Layout {
   claim never (fails :second_barcode)
   claim if succeeds {
     result.name == text[2..name_end(text)]
+      and are_flights_after(result.pass.flights, text, name_end(text))
       and result.last_flight_start == flight_start(text, name_end(text), flight_count(text) - 1)
   }
 
@@ -138,6 +142,7 @@ fn read_fields(text: [u8], name_size: Size) -> Layout {
   claim never (fails :second_barcode)
   claim if succeeds {
     result.name == text[2..2 + name_size]
+      and are_flights_after(result.pass.flights, text, 2 + name_size)
       and result.last_flight_start == flight_start(text, 2 + name_size, flight_count(text) - 1)
   }
 
@@ -161,6 +166,11 @@ fn read_fields(text: [u8], name_size: Size) -> Layout {
     invariant fields.position() <= text.size and fields.rest == text[fields.position()..]
     invariant if index < count {
       fields.position() == flight_start(text, 2 + name_size, index)
+    }
+
+    invariant flights.size == index and every done, flight in flights {
+      start = flight_start(text, 2 + name_size, done)
+      0 <= start <= text.size and spells(text[start..], flight)
     }
 
     invariant every done in 0..index { is_flight(text, flight_start(text, 2 + name_size, done)) }
@@ -194,6 +204,7 @@ fn next_section(edit fields: Cursor, is_last: Bool) -> Section {
 
 fn next_flight(edit fields: Cursor) -> Flight {
   claim succeeds == has_route_and_day(old fields.rest)
+  claim if succeeds { spells(old fields.rest, result) }
 
   _ = next(edit fields, 7)  // booking code
   origin = parse_airport(next(edit fields, 3)) else fail Problem.bad_airport

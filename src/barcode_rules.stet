@@ -1,5 +1,6 @@
 // Where a barcode's name and flights lie, and what counts as a second barcode. The claims judge
 // barcode.stet by these definitions, which share none of its code or constants.
+import ./barcode { Flight }
 
 pub spec fn flight_count(text: [u8]) -> Int { text.slice(1, 2)?.parse_digits(10) else 0 }
 
@@ -48,6 +49,21 @@ pub spec fn name_end(text: [u8]) -> Int {
 }
 
 pub spec fn has_flights(text: [u8]) -> Bool { has_flights_after(text, name_end(text)) }
+
+// These are the flights that the barcode spells, if its name ends there.
+pub spec fn are_flights_after(flights: [Flight], text: [u8], after_name: Int) -> Bool {
+  flights.size == flight_count(text) and every index, flight in flights {
+    start = flight_start(text, after_name, index)
+    0 <= start <= text.size and spells(text[start..], flight)
+  }
+}
+
+pub spec fn spells(text: [u8], flight: Flight) -> Bool {
+  text.size >= 24
+    and flight.origin.bytes == text[7..10]
+    and flight.destination.bytes == text[10..13]
+    and text[21..24].parse_digits(10) == Int(flight.day)
+}
 
 pub spec fn has_slash_in_name(text: [u8]) -> Bool {
   text.slice(2, name_end(text)) is some(name) and name.has('/')
