@@ -1,7 +1,6 @@
 # Notes
 
 ## Open questions
-- **Should `--keep 0` hide a pass whose last flight may not have left yet?** Today is in UTC, so March 11 begins at 19:00 on March 10 in New York. The ticket's count of days would then hide the pass for that evening's flight from JFK, which is still its next flight. That breaks rules 4 and 11, so I keep those: a pass stays `current` while it has a next flight. This only matters with `--keep 0`, for one day, when the last flight leaves an airport that's behind UTC.
 - **Which count should win when a barcode's flights can be read both ways?** The ticket says characters, so I follow that. But rule 16 then fails for a name that's padded by bytes, if its flights can also be read out of place. `M1MÜLLER/JANE        EABC123 LHRJFKXYZ0123 0101012A0034 103E` gives HRJ-FKX. That takes a barcode that breaks the standard, as this one does with a digit for its cabin. Preferring bytes would instead break line 5 of the ticket's fourth case.
 
 ## Rules that always hold

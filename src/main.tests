@@ -775,6 +775,19 @@ test "a wallet keeps an old pass in its own year, and takes a saved date after t
   })
 }
 
+test "a wallet gives the two wrong dates that the README warns of" with scenarios {
+  with_samples(() => {
+    lines = [
+      "2028-07-17,{barcode_of([("LHRJFK", 200), ("JFKLHR", 105)])}",
+      "2027-01-09,{barcode_of([("LHRJFK", 90)])}",
+    ]
+    expect run_wallet_on([lines[0]], "2028-07-18").stdout
+      == "{report.wallet_header}1,LHR-JFK JFK-LHR,no,expired,2027-07-19 2028-04-14,,,\n"
+    expect run_wallet_on([lines[1]], "2027-01-09").stdout
+      == "{report.wallet_header}1,LHR-JFK,yes,current,2027-03-31,,LHR-JFK,2027-03-31\n"
+  })
+}
+
 test "a wallet reports its damaged lines, and lists the rest" with scenarios {
   with_samples(() => {
     lines = [
