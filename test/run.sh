@@ -49,3 +49,11 @@ timeout 20 "$PROGRAM" wallet saved.txt --airports airports.csv --today 2027-01-0
 expect "$(sed 1d out | cut -d , -f 1)" "$(seq -s ' ' 200000)"
 expect "$(sed 1d out | cut -d , -f 5)" "$(seq -s ' or ' -f %04g-01-05 0 9999)"
 expect "$(sed 1d out | cut -d , -f 2-4,6-)" LHR-JFK,yes,uncertain,,LHR-JFK,2028-01-05
+
+# Each of 200,000 passes has nine flights that are all due, and a name that's padded by characters.
+awk 'BEGIN {
+  for (n = 0; n < 9; n++) flights = flights "ABC123 LHRJFKXY 0123 005Y012A0034 100"
+  for (n = 0; n < 200000; n++) printf "2026-12-20,M9MÜLLER/%06d       E%s\n", n, flights
+}' > saved.txt
+timeout 20 "$PROGRAM" wallet saved.txt --airports airports.csv --today 2027-01-05 > out
+expect "$(grep -cE ',,(LHR-JFK ){8}LHR-JFK,(2027-01-05 ){8}2027-01-05$' out)" 200000
