@@ -37,11 +37,10 @@ pub proof fn padding_by_bytes_keeps_the_flights(plain: [u8], accented: [u8]) {
   same_flights(plain, accented, 22)
   characters_overrun_little(accented, 20)
   if has_flights_after(accented, 22) and characters_end(accented, 20) is some(end) and end > 22 {
+    // Read further on, the cabin falls in the day, or the flight number or day in an airport.
     prove is_flight(accented, flight_start(accented, 22, 0))
     prove accented[44] is '0'..='9' and accented[45] is '0'..='9' and accented[46] is '0'..='9'
-    prove accented[39] == plain[39] and accented[47] == plain[47]
     prove not is_flight(accented, flight_start(accented, end, 0))
-    prove not has_flights_after(accented, end)
   }
 }
 
@@ -65,15 +64,7 @@ proof fn same_flights(plain: [u8], accented: [u8], after_name: Int) {
     }
   }
 
-  barcode_rules.ascii_characters_are_bytes(plain, 20)
   prove every index in 0..flight_count(plain) {
     flight_start(accented, after_name, index) - after_name == flight_start(plain, 22, index) - 22
-  }
-
-  prove every index in 0..flight_count(plain) {
-    if flight_start(plain, 22, index) <= plain.size {
-      accented[flight_start(accented, after_name, index)..]
-        == plain[flight_start(plain, 22, index)..]
-    }
   }
 }

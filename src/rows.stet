@@ -132,11 +132,6 @@ pub proof fn wallet_cells_read_back(entry: Entry) {
   joined_is_plain(entry.line_numbers.map(number => signed_decimal(number)), " ")
   route_is_plain(entry.pass.flights)
   verdict_is_plain(entry.judged)
-  if entry.next is some(next) {
-    route_is_plain(entry.pass.flights.slice(next.at, next.at + 1 + next.later_due.size) else [])
-    reading_is_plain([next.date] + next.later_due)
-  }
-
   plain_cells_read_back(cells)
 }
 

@@ -14,18 +14,12 @@ pub proof fn second_barcode_is_refused(line: [u8], first_end: Int, second_start:
 
   more_text_keeps_the_flights(line[..second_start], first_end)
   more_text_keeps_the_flights(line, first_end)
-  prove line[..second_start][..first_end] == line[..first_end]
-  prove if has_flights(line[..first_end]) and has_flights(line[second_start..]) {
-    0 < second_start < line.size and counts_as_second(line, second_start)
-  }
 }
 
 // If it has a slash in its name, that holds after any text at all, such as part of a barcode.
 pub proof fn named_barcode_is_refused(line: [u8], start: Int) {
   require 0 < start <= line.size and has_slash_in_name(line[start..])
   claim if parse(line[start..]) succeeds { parse(line) fails _ }
-
-  prove if has_flights(line[start..]) { counts_as_second(line, start) }
 }
 
 // The longer text's name may be counted another way, but only if its flights can be read that way.
@@ -36,14 +30,11 @@ proof fn more_text_keeps_the_flights(text: [u8], end: Int) {
   spec first = text[..end]
   same_characters(text, end, 20)
   if has_flights(first) {
-    prove flight_count(text) == flight_count(first)
     prove every index in 0..flight_count(first) {
       if flight_start(first, name_end(first), index) <= end {
         flight_start(text, name_end(first), index) == flight_start(first, name_end(first), index)
       }
     }
-
-    prove has_flights_after(text, name_end(first))
   }
 }
 

@@ -159,7 +159,6 @@ pub proof fn each_flight_is_named_on_the_day_it_leaves(
   spec flights = entry.pass.flights
   prove is_soonest(entry.next, flights, entry.judged.readings(), offsets, today)
   if entry.judged is :current(dates) | :expired(dates) {
-    prove entry.judged.readings().has(dates)
     prove not is_gone(at, dates, flights, offsets, today)
     prove is_due(at, dates, flights, offsets, today)
     prove entry.next is some(next) and is_next_in(next, dates, flights, offsets, today)
