@@ -207,11 +207,18 @@ test "whatever the sections hold, the flights are read, with any issue date that
 
 // With the flights that follow it, such a section makes a second barcode.
 fn ends_with_header(section: [u8], flights_left: Int) -> Bool {
-  header = section.last_items(23)
-  header.size == 23
-    and header[0] == 'M'
-    and 1 <= Int(header[1]) - Int('0') <= flights_left
-    and header[2..22].has('/')
+  for size in 23..=section.size {
+    header = section.last_items(size)
+    name = header[2..size - 1]
+    if header[0] == 'M'
+        and 1 <= Int(header[1]) - Int('0') <= flights_left
+        and (name.size == 20 or name.utf8()?.char_count() == 20)
+        and name.has('/') {
+      return true
+    }
+  }
+
+  false
 }
 
 test "trimming a barcode's trailing spaces doesn't change how it's read" (padded: Padded) {
