@@ -84,6 +84,9 @@ pub proof fn a_flight_to_come_is_never_hidden(
   require any date in dates { date.day_number() >= scanned.day_number() }
 
   claim resolve(pass, offsets, scanned).is_visible()
+
+  prove resolve(pass, offsets, scanned).offers(dates)
+  prove every date in dates { date.day_number() <= dates[dates.size - 1].day_number() + 2 }
 }
 
 pub proof fn a_pass_with_no_reading_stays_visible(pass: Pass, offsets: Offsets, scanned: Date) {
