@@ -135,7 +135,7 @@ test "a real trip with months before each flight is visible, and offered its tru
   }
 }
 
-// NOTES.md has these limits as an open question.
+// README.md has these as limits.
 test "a trip that's further apart than 270 days can be hidden too soon" {
   saved = on("2027-01-01").start_of_day()
   early = fly(saved, none, [(0, 24h * 271)])

@@ -1,4 +1,4 @@
-// A slow, plain wallet, written from the ticket's words. It takes each line's readings from
+// A slow, plain wallet, written from README.md's rules. It takes each line's readings from
 // `resolve`, and shares no other code with the real one.
 import time { Date }
 import ./airports { Offsets }
@@ -38,7 +38,7 @@ fn row_for(
   soonest = next_flights(found, pass, offsets, today).min_by(((date, at, _)) => (date, at))
   judged: Verdict = match found {
     [] => verdicts[verdicts.size - 1]
-    [only] if soonest is not none => :current(only)  // This is rule 11 in NOTES.md.
+    [only] if soonest is not none => :current(only)  // A pass with a next flight is never hidden.
     [only] if today.start_of_day() > only[only.size - 1].start_of_day() + 24h * keep =>
       :expired(only)
     [only] => :current(only)
