@@ -1,4 +1,4 @@
-import ./samples { offset_text }
+import ./helpers { offset_text }
 
 test "offsets are read in minutes, to both ends of their range" {
   offsets = parse("airport,name,offset\nKTM,Kathmandu,+05:45\nYYT,St John's, -03:30\n")

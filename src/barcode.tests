@@ -1,4 +1,4 @@
-import ./samples { barcode_of, on }
+import ./helpers { barcode_of, on }
 
 // This has every part: two flights, an issue date, a bag tag, airline data and a signature.
 const full = "M2DESMARAIS/LUC       EABC123 YULFRAAC 0834 226F001A0025 14D"
@@ -81,7 +81,7 @@ fn pass_of(written: Flights, issued: IssueDate?) -> Pass {
 
 test "each flight keeps its own airports and day" (written: Flights, issued: IssueDate?) {
   pass = pass_of(written, issued)
-  expect parse(samples.barcode_for(pass)) == pass
+  expect parse(helpers.barcode_for(pass)) == pass
 }
 
 // The size needn't be the content's, since a signature may be miscounted or cut short.
@@ -91,7 +91,7 @@ data Drawn { flights: Flights, issued: IssueDate?, signature: Signature? }
 fn Drawn.pass(self) -> Pass { pass_of(@flights, @issued) }
 
 fn Drawn.barcode(self) -> List<u8> {
-  unsigned = samples.barcode_for(@pass())
+  unsigned = helpers.barcode_for(@pass())
   signature = @signature else return unsigned.into_bytes()
   mark = if signature.is_early_version { ">" } else { "^" }
   concat([unsigned, "{mark}1{signature.size.hex(2)}", signature.content])

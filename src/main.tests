@@ -2,7 +2,7 @@
 import random
 import server/scenarios { CommandResult, run_command, write_file }
 import ./barcode { Flight }
-import ./samples { barcode_for, barcode_of, issued_on, offset_text, on }
+import ./helpers { barcode_for, barcode_of, issued_on, offset_text, on }
 import ./wallet_model
 
 const sample_passes: [u8] = embed "../samples/passes.txt"

@@ -1,5 +1,5 @@
 import ./barcode { Airport }
-import ./samples { on }
+import ./helpers { on }
 
 const world: Offsets = Map.of_pairs([("LHR", 0), ("JFK", -300), ("AKL", 780), ("HNL", -600)])
 

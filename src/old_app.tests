@@ -1,7 +1,7 @@
 // These tests call the real C function, and pin down its mistakes as well as its successes.
 import time
 import ./calendar
-import ./samples { on }
+import ./helpers { on }
 
 fn guess(day: u16, scanned: Str) -> (Text, Bool) {
   answer = OldApp.guess(day, on(scanned).start_of_day())

@@ -1,4 +1,4 @@
-import ./samples { on }
+import ./helpers { on }
 
 // Each flight is a day number and an offset in hours.
 fn read(flights: [(DayOfYear, Int)], event: Event, date: Str) -> Text {

@@ -1,4 +1,4 @@
-import ./samples { barcode_of, on }
+import ./helpers { barcode_of, on }
 
 const world: Offsets =
   Map.of_pairs([("LHR", 0), ("JFK", -300), ("DEL", 330), ("AKL", 780), ("HNL", -600)])

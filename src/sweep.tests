@@ -1,7 +1,7 @@
 // These tests call the real C function, unless they set its answers.
 import ./barcode { Flight }
 import ./calendar { DayOfYear }
-import ./samples { barcode_of, issued_on, on }
+import ./helpers { barcode_of, issued_on, on }
 
 const world: Offsets = Map.of_pairs([("LHR", 0), ("DXB", 240), ("AKL", 780), ("HNL", -600)])
 

@@ -1,4 +1,4 @@
-import ./samples { barcode_of, on }
+import ./helpers { barcode_of, on }
 
 const world: Offsets = Map.of_pairs([("LHR", 0), ("AKL", 780), ("HNL", -600)])
 

@@ -4,7 +4,7 @@ import time { Date }
 import ./airports { Offsets }
 import ./barcode { Pass }
 import ./readings { Reading }
-import ./samples { on }
+import ./helpers { on }
 import ./verdict { Verdict }
 import ./report
 
