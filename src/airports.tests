@@ -1,4 +1,4 @@
-import ./helpers { offset_text }
+import ./helpers { airports_file }
 
 test "offsets are read in minutes, to both ends of their range" {
   offsets = parse("airport,name,offset\nKTM,Kathmandu,+05:45\nYYT,St John's, -03:30\n")
@@ -8,7 +8,7 @@ test "offsets are read in minutes, to both ends of their range" {
 
 test "every offset is read back" {
   for minutes in -720..=840 {
-    expect parse("airport,offset\nLHR,{offset_text(minutes)}\n").get("LHR") == minutes
+    expect parse(airports_file(Map.of_pairs([("LHR", minutes)]))).get("LHR") == minutes
   }
 }
 

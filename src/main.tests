@@ -2,7 +2,7 @@
 import random
 import server/scenarios { CommandResult, run_command, write_file }
 import ./barcode { Flight }
-import ./helpers { barcode_for, barcode_of, issued_on, offset_text, on }
+import ./helpers { airports_file, barcode_for, barcode_of, issued_on, on }
 import ./wallet_model
 
 const sample_passes: [u8] = embed "../samples/passes.txt"
@@ -466,7 +466,7 @@ test "both commands print the rows of each pass, in order and under its line num
 
   exit_code: u8 = if lines.has(:damaged) { 1 } else { 0 }
   scenarios.run(main, autostart: false, () => {
-    write_file("airports", "airport,offset\nLHR,{offset_text(lhr)}\nAKL,{offset_text(akl)}\n")
+    write_file("airports", airports_file(offsets))
     expect run_command("resolve - --airports airports --scanned {from}", input: input)
       == CommandResult { exit_code, stdout: resolved, stderr }
     expect run_command("sweep - --airports airports --from {from} --to {to}", input: input)
@@ -1062,8 +1062,7 @@ test "a wallet agrees with a plain model, as time passes and with its lines shuf
   if hnl is some(offset) { offsets["HNL"] = offset }
   var lines = saved_lines(tickets, savings), rng = random.new(seed)
   scenarios.run(main, autostart: false, () => {
-    table_rows = offsets.map((airport, offset) => "{airport},{offset_text(offset)}\n")
-    write_file("airports", "airport,offset\n{table_rows.join("")}")
+    write_file("airports", airports_file(offsets))
     for today in todays {
       for (option, days) in [("", 2), (" --keep 0", 0), (" --keep {keep}", Int(keep))] {
         stdout = wallet_model.table_for(lines, offsets, today.date(), days)
@@ -1101,10 +1100,10 @@ test "a wallet names each flight of a real trip on the UTC day that it leaves" (
   }
 
   line = "{day_after(-7)},{barcode_for(Pass { flights, issued: none })}"
+  by_airport: Offsets =
+    Map.of(Origin.all, origin => (origin.name.upper_ascii(), offsets[Int(origin)]))
   scenarios.run(main, autostart: false, () => {
-    table_rows =
-      Origin.all.map(origin => "{origin.name.upper_ascii()},{offset_text(offsets[Int(origin)])}\n")
-    write_file("airports", "airport,offset\n{table_rows.join("")}")
+    write_file("airports", airports_file(by_airport))
     for (today, leaving) in days {
       row = run_wallet_on([line], "{today}", keep: "{keep}").stdout.lines()[1]
       expect named_flights(row).has(leaving)

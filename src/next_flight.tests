@@ -1,7 +1,5 @@
 import ./barcode { Airport }
-import ./helpers { on }
-
-const world: Offsets = Map.of_pairs([("LHR", 0), ("JFK", -300), ("AKL", 780), ("HNL", -600)])
+import ./helpers { on, world }
 
 // Each reading is its dates, with spaces between.
 fn choose(origins: [Airport], found: [Str], today: Str, offsets: Offsets) -> NextFlight? {

@@ -1,7 +1,4 @@
-import ./helpers { barcode_of, on }
-
-const world: Offsets =
-  Map.of_pairs([("LHR", 0), ("JFK", -300), ("DEL", 330), ("AKL", 780), ("HNL", -600)])
+import ./helpers { barcode_of, on, world }
 
 // The order of the saved dates mustn't matter, so this tries them both ways round.
 fn judge(day: Int, saved: [Str], today: Str, issued: Str? = none) -> Verdict {

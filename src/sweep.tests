@@ -1,9 +1,7 @@
 // These tests call the real C function, unless they set its answers.
 import ./barcode { Flight }
 import ./calendar { DayOfYear }
-import ./helpers { barcode_of, issued_on, on }
-
-const world: Offsets = Map.of_pairs([("LHR", 0), ("DXB", 240), ("AKL", 780), ("HNL", -600)])
+import ./helpers { barcode_of, issued_on, on, world }
 
 fn swept(text: Str, from: Str, to: Str) -> List<Span> {
   wrongly_hidden(barcode.parse(text), world, on(from), on(to))

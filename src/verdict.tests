@@ -1,6 +1,4 @@
-import ./helpers { barcode_of, issued_on, on }
-
-const world: Offsets = Map.of_pairs([("LHR", 0), ("AKL", 780), ("HNL", -600)])
+import ./helpers { barcode_of, issued_on, on, world }
 
 fn judge(day: Int, scanned: Str, issued: Str? = none) -> Verdict {
   resolve(barcode.parse(barcode_of([("LHRJFK", day)], issued)), world, on(scanned))
@@ -33,8 +31,8 @@ test "a pass that can't be dated says why, and is visible" {
   expect judge(5, "2027-01-02", "6366") == :undated(:no_such_issue_date)
   expect judge(366, "2027-01-02") == :undated(:no_plausible_dates)
   expect judge(366, "2027-01-02").is_visible()
-  pass = barcode.parse(barcode_of([("LHRJFK", 5), ("JFKHNL", 5)]))
-  expect resolve(pass, world, on("2027-02-01")) == :undated(:no_offset("JFK"))
+  pass = barcode.parse(barcode_of([("LHRSYD", 5), ("SYDHNL", 5)]))
+  expect resolve(pass, world, on("2027-02-01")) == :undated(:no_offset("SYD"))
 }
 
 test "a fault in the issue date is given before a missing offset" {

@@ -1,6 +1,4 @@
-import ./helpers { barcode_of, on }
-
-const world: Offsets = Map.of_pairs([("LHR", 0), ("AKL", 780), ("HNL", -600)])
+import ./helpers { barcode_of, on, world }
 
 // The line numbers of each entry, if all the barcodes are saved on 2026-12-20, which is today.
 fn order(barcodes: [Text]) -> Text {
