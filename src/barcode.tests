@@ -1,4 +1,4 @@
-import ./helpers { barcode_of, on }
+import ./helpers { barcode_for, barcode_of, issue_field, issue_section, on, with_sections }
 
 // This has every part: two flights, an issue date, a bag tag, airline data and a signature.
 const full = "M2DESMARAIS/LUC       EABC123 YULFRAAC 0834 226F001A0025 14D"
@@ -33,6 +33,16 @@ test "an issue date may be blank, zeros or left off" {
   expect parse(required + each("02  ", "02>6", "04>600", "07>6030WW")).issued is none
 }
 
+test "a section's size may be in upper or lower case" {
+  start = barcode_of([("LHRJFK", 5), ("JFKLHR", 20)])
+  for size in 0..=255 {
+    for digits in [size.hex(2).upper_ascii(), size.hex(2).lower_ascii()] {
+      line = "{start[..58]}{digits}{" ".repeat(size)}{start[60..]}"
+      expect parse(line) == Pass { flights: there_and_back, issued: none }
+    }
+  }
+}
+
 test "each damaged field is named" {
   good = barcode_of([("LHRJFK", 5)], "6360")
   expect parse(good.replace("M1", each("S1", "M0", "MM"))) fails :not_a_pass
@@ -57,9 +67,7 @@ test "a flight that the count leaves out isn't dropped" {
 type Days = List<DayOfYear> where 1 <= it.size <= 9
 
 test "what's written is read back" (days: Days, issued: IssueDate) {
-  pass = parse(
-    barcode_of(days.map(day => ("LHRJFK", Int(day))), "{issued.year_digit}{issued.day.zero_pad(3)}")
-  )
+  pass = parse(barcode_of(days.map(day => ("LHRJFK", Int(day))), issue_field(issued)))
   expect pass.flights.map(flight => flight.day) == days and pass.issued == issued
 }
 
@@ -81,7 +89,7 @@ fn pass_of(written: Flights, issued: IssueDate?) -> Pass {
 
 test "each flight keeps its own airports and day" (written: Flights, issued: IssueDate?) {
   pass = pass_of(written, issued)
-  expect parse(helpers.barcode_for(pass)) == pass
+  expect parse(barcode_for(pass)) == pass
 }
 
 // The size needn't be the content's, since a signature may be miscounted or cut short.
@@ -91,7 +99,7 @@ data Drawn { flights: Flights, issued: IssueDate?, signature: Signature? }
 fn Drawn.pass(self) -> Pass { pass_of(@flights, @issued) }
 
 fn Drawn.barcode(self) -> List<u8> {
-  unsigned = helpers.barcode_for(@pass())
+  unsigned = barcode_for(@pass())
   signature = @signature else return unsigned.into_bytes()
   mark = if signature.is_early_version { ">" } else { "^" }
   concat([unsigned, "{mark}1{signature.size.hex(2)}", signature.content])
@@ -107,18 +115,6 @@ test "a barcode is read alone, and refused with another after it, however they'r
   expect parse(concat([first.barcode(), between, second.barcode(), after])) fails _
 }
 
-// Writes a barcode with the given extra section for each flight.
-fn with_sections(flights: [Flight], sections: [List<u8>]) -> List<u8> {
-  var barcode = concat(["M{flights.size}DOE/JANE            E"])
-  for index, flight in flights {
-    barcode.extend("ABC123 {flight.origin}{flight.destination}XY 0123 {flight.day.zero_pad(3)}")
-    barcode.extend("Y012A0034 1{sections[index].size.hex(2)}")
-    barcode.extend(sections[index])
-  }
-
-  barcode
-}
-
 // Every section ends in blank fields. The count leaves room for an issue date.
 data Padded { flights: Flights, issued: IssueDate?, blanks: [Blanks; 9] }
 type Blanks = Int where 0 <= it <= 244
@@ -126,14 +122,9 @@ type Blanks = Int where 0 <= it <= 244
 fn Padded.pass(self) -> Pass { pass_of(@flights, @issued) }
 
 fn Padded.barcode(self) -> List<u8> {
-  date = if @issued is some(issued) {
-    "{issued.year_digit}{issued.day.zero_pad(3)}"
-  } else {
-    "    "
-  }
-
+  first = issue_section(@issued.map(issue_field) else "    ")
   sections = List.filled_by(@flights.size, at => {
-    concat([if at == 0 { ">6070WW{date}" } else { "" }, " ".repeat(@blanks[at])])
+    concat([if at == 0 { first[..] } else { [] }, " ".repeat(@blanks[at])])
   })
 
   with_sections(@pass().flights, sections)

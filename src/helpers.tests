@@ -1,7 +1,7 @@
 // Helpers that the other tests share.
 import time { Date }
 import ./airports { Offsets }
-import ./barcode { IssueDate, Pass }
+import ./barcode { Flight, IssueDate, Pass }
 
 // Tests use SYD and ZZZ for airports that have no offset.
 pub const world: Offsets =
@@ -24,20 +24,37 @@ pub fn issued_on(date: Date) -> IssueDate {
   IssueDate { year_digit: date.year % 10, day: date.day_of_year() }
 }
 
-// Writes a barcode. A flight is its two airports and its day, as in ("LHRJFK", 5).
-pub fn barcode_of(flights: [(Str, Int)], issued: Str? = none) -> Text {
-  var text = "M{flights.size}DOE/JANE            E"
-  for index, (route, day) in flights {
-    text.add("ABC123 {route}XY 0123 {day.zero_pad(3)}Y012A0034 1")
-    text.add(if index == 0 and issued is some(field) { "0B>6070WW{field}" } else { "00" })
-  }
-
-  text
+// A barcode whose flights are each two airports and a day, as in ("LHRJFK", 5).
+pub fn barcode_of(routes: [(Str, Int)], issued: Str? = none) -> Text {
+  flights =
+    routes.map(((route, day)) => Flight { origin: route[..3], destination: route[3..], day })
+  with_issue_field(flights, issued)
 }
 
 pub fn barcode_for(pass: Pass) -> Text {
-  routes = pass.flights.map(flight => "{flight.origin}{flight.destination}")
-  flights = List.filled_by(routes.size, at => (routes[at][..], Int(pass.flights[at].day)))
-  issued = pass.issued else return barcode_of(flights)
-  barcode_of(flights, "{issued.year_digit}{issued.day.zero_pad(3)}")
+  issued = pass.issued else return with_issue_field(pass.flights, none)
+  with_issue_field(pass.flights, issue_field(issued))
+}
+
+pub fn issue_field(issued: IssueDate) -> Text { "{issued.year_digit}{issued.day.zero_pad(3)}" }
+
+// The shortest first section that holds an issue date's four characters.
+pub fn issue_section(field: Str) -> List<u8> { concat([">6070WW", field]) }
+
+fn with_issue_field(flights: [Flight], issued: Str?) -> Text {
+  var sections = List.filled(flights.size, List<u8>())
+  if issued is some(field) { sections[0] = issue_section(field) }
+  with_sections(flights, sections).into_text() else panic("it's all text")
+}
+
+// Writes a barcode with the given extra section for each flight.
+pub fn with_sections(flights: [Flight], sections: [List<u8>]) -> List<u8> {
+  var text = concat(["M{flights.size}DOE/JANE            E"])
+  for index, flight in flights {
+    text.extend("ABC123 {flight.origin}{flight.destination}XY 0123 {flight.day.zero_pad(3)}")
+    text.extend("Y012A0034 1{sections[index].size.hex(2).upper_ascii()}")
+    text.extend(sections[index])
+  }
+
+  text
 }
