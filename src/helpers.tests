@@ -1,7 +1,7 @@
 // Helpers that the other tests share.
 import time { Date }
 import ./airports { Offsets }
-import ./barcode { Flight, IssueDate, Pass }
+import ./barcode { Airport, Flight, IssueDate, Pass }
 
 // Tests use SYD and ZZZ for airports that have no offset.
 pub const world: Offsets =
@@ -20,9 +20,29 @@ fn offset_text(minutes: Int) -> Text {
 
 pub fn on(text: Str) -> Date { Date.read(text) else panic("that's a date") }
 
-pub fn issued_on(date: Date) -> IssueDate {
-  IssueDate { year_digit: date.year % 10, day: date.day_of_year() }
+pub fn shifted(date: Date, days: Int) -> Date {
+  date.plus_days(days) else panic("it's within the calendar")
 }
+
+// A flight's origin, and its date there.
+pub data Stop { origin: Airport, date: Date }
+
+// Drops a trip's years, as an airline does. The flights go to AAA, BBB and so on, which tells them
+// apart.
+pub fn pass_for(stops: [Stop], issued: Date?) -> Pass {
+  flights = List.filled_by(stops.size, at => Flight {
+    origin: stops[at].origin,
+    destination: nth_airport(at),
+    day: stops[at].date.day_of_year(),
+  })
+
+  Pass {
+    flights,
+    issued: issued.map(date => IssueDate { year_digit: date.year % 10, day: date.day_of_year() }),
+  }
+}
+
+pub fn nth_airport(at: Int) -> Airport { "ABCDEFGHI"[at..at + 1].repeat(3) }
 
 // A barcode whose flights are each two airports and a day, as in ("LHRJFK", 5).
 pub fn barcode_of(routes: [(Str, Int)], issued: Str? = none) -> Text {

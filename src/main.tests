@@ -1,8 +1,8 @@
 // These tests run the real main on a simulated machine.
 import random
 import server/scenarios { CommandResult, run_command, write_file }
-import ./barcode { Flight }
-import ./helpers { airports_file, barcode_for, barcode_of, issued_on, on }
+import ./barcode { Airport }
+import ./helpers { Stop, airports_file, barcode_for, barcode_of, on, pass_for, shifted }
 import ./wallet_model
 
 const sample_passes: [u8] = embed "../samples/passes.txt"
@@ -426,6 +426,9 @@ test "a sweep can't run backward" with scenarios {
 }
 
 type Origin = lhr | akl | hnl
+
+fn Origin.airport(self) -> Airport { @name.upper_ascii() }
+
 type DaysLater = Int where -2 <= it <= 300
 type Hops = List<(Origin, DaysLater)> where 1 <= it.size <= 4
 type Line = blank | damaged | trip(Hops, issued_before: DaysLater?)
@@ -454,7 +457,7 @@ test "both commands print the rows of each pass, in order and under its line num
         stderr.add("passdate: line {index + 1}: the barcode is cut short\n")
       }
       :trip(hops, issued_before) => {
-        pass = pass_for(hops, issued_before)
+        pass = pass_of(hops, issued_before)
         input.add("{barcode_for(pass)}\n")
         resolved.add(report.resolve_row(index + 1, pass, verdict.resolve(pass, offsets, from)))
         for span in sweep.wrongly_hidden(pass, offsets, from, to) {
@@ -475,22 +478,16 @@ test "both commands print the rows of each pass, in order and under its line num
 }
 
 // Counts from shortly before the end of a leap year.
-fn day_after(days: Int) -> Date {
-  on("2028-12-29").plus_days(days) else panic("it's near today")
-}
+fn day_after(days: Int) -> Date { shifted(on("2028-12-29"), days) }
 
-fn pass_for(hops: Hops, issued_before: DaysLater?) -> Pass {
-  var days = 0, flights = List<Flight>()
+fn pass_of(hops: Hops, issued_before: DaysLater?) -> Pass {
+  var days = 0, stops = List<Stop>()
   for (origin, days_later) in hops {
     days += days_later
-    flights.push(Flight {
-      origin: origin.name.upper_ascii(),
-      destination: "JFK",
-      day: day_after(days).day_of_year(),
-    })
+    stops.push(Stop { origin: origin.airport(), date: day_after(days) })
   }
 
-  Pass { flights, issued: issued_before.map(before => issued_on(day_after(-before))) }
+  pass_for(stops, issued_before.map(before => day_after(-before)))
 }
 
 type Letter = u8 where 'A' <= it <= 'Z'
@@ -502,7 +499,7 @@ type Barcodes = List<(Hops, Damage)> where 1 <= it.size <= 3
 fn passes_file(barcodes: Barcodes, traveler: Traveler) -> List<u8> {
   var file = List<u8>()
   for (hops, damage) in barcodes {
-    var line = barcode_for(pass_for(hops, 1)).bytes
+    var line = barcode_for(pass_of(hops, 1)).bytes
       .replace("DOE/JANE", traveler.name)
       .replace("ABC123", traveler.booking_code)
     match damage {
@@ -1033,13 +1030,8 @@ data Saving { ticket: u8, saved: When, is_padded: Bool }
 type Savings = List<Saving> where it.size <= 12
 
 fn Ticket.barcode(self) -> Text {
-  flights = @stops.map(((origin, when)) => Flight {
-    origin: origin.name.upper_ascii(),
-    destination: "JFK",
-    day: when.date().day_of_year(),
-  })
-
-  barcode_for(Pass { flights, issued: @issued.map(when => issued_on(when.date())) })
+  stops = @stops.map(((origin, when)) => Stop { origin: origin.airport(), date: when.date() })
+  barcode_for(pass_for(stops, @issued.map(when => when.date())))
 }
 
 fn saved_lines(tickets: Tickets, savings: Savings) -> List<Text> {
@@ -1085,28 +1077,21 @@ test "a wallet names each flight of a real trip on the UTC day that it leaves" (
   offsets: [airports.Offset; 3],
   keep: DaysKept,
 ) with scenarios {
-  var now = day_after(0).start_of_day(), flights = List<Flight>(), days = List<(Date, Text)>()
-  for index, (origin, minutes) in departures {
+  var now = day_after(0).start_of_day(), stops = List<Stop>(), utc_days = List<Date>()
+  for (origin, minutes) in departures {
     now += 1m * minutes
-    date = time.date(now + 1m * offsets[Int(origin)])
-    flight = Flight {
-      origin: origin.name.upper_ascii(),
-      destination: "ABCDEFGHI"[index..index + 1].repeat(3),
-      day: date.day_of_year(),
-    }
-
-    flights.push(flight)
-    days.push((time.date(now), "{flight.origin}-{flight.destination} {date}"))
+    stops.push(Stop { origin: origin.airport(), date: time.date(now + 1m * offsets[Int(origin)]) })
+    utc_days.push(time.date(now))
   }
 
-  line = "{day_after(-7)},{barcode_for(Pass { flights, issued: none })}"
-  by_airport: Offsets =
-    Map.of(Origin.all, origin => (origin.name.upper_ascii(), offsets[Int(origin)]))
+  pass = pass_for(stops, none)
+  line = "{day_after(-7)},{barcode_for(pass)}"
+  by_airport: Offsets = Map.of(Origin.all, origin => (origin.airport(), offsets[Int(origin)]))
   scenarios.run(main, autostart: false, () => {
     write_file("airports", airports_file(by_airport))
-    for (today, leaving) in days {
-      row = run_wallet_on([line], "{today}", keep: "{keep}").stdout.lines()[1]
-      expect named_flights(row).has(leaving)
+    for at, flight in pass.flights {
+      row = run_wallet_on([line], "{utc_days[at]}", keep: "{keep}").stdout.lines()[1]
+      expect named_flights(row).has("{flight.origin}-{flight.destination} {stops[at].date}")
     }
   })
 }

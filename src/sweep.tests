@@ -1,7 +1,6 @@
 // These tests call the real C function, unless they set its answers.
-import ./barcode { Flight }
 import ./calendar { DayOfYear }
-import ./helpers { barcode_of, issued_on, on, world }
+import ./helpers { Stop, barcode_of, on, pass_for, shifted, world }
 
 fn swept(text: Str, from: Str, to: Str) -> List<Span> {
   wrongly_hidden(barcode.parse(text), world, on(from), on(to))
@@ -129,8 +128,6 @@ type Connections = List<Onward> where it.size <= 8
 type DaysAway = Int where -400 <= it <= 400
 type DaysSwept = Int where 0 <= it <= 800
 
-fn shifted(date: Date, days: Int) -> Date { date.plus_days(days) else panic("it's near today") }
-
 // Random day numbers seldom have a reading, so this begins with dates.
 test "matches the model for any trip, issue date and range" (
   year: Year,
@@ -141,20 +138,13 @@ test "matches the model for any trip, issue date and range" (
   days_swept: DaysSwept,
 ) {
   first = shifted(on("{year}-01-01"), day - 1)
-  var date = first
-  var flights: List<Flight> = [
-    Flight { origin: "LHR", destination: "JFK", day: first.day_of_year() },
-  ]
+  var date = first, stops: List<Stop> = [Stop { origin: "LHR", date: first }]
   for onward in connections {
     date = shifted(date, onward.days_later)
-    flights.push(Flight {
-      origin: onward.origin.name.upper_ascii(),
-      destination: "JFK",
-      day: date.day_of_year(),
-    })
+    stops.push(Stop { origin: onward.origin.name.upper_ascii(), date })
   }
 
-  issued = issued_after.map(days => issued_on(shifted(first, days)))
+  pass = pass_for(stops, issued_after.map(days => shifted(first, days)))
   from = shifted(first, swept_after)
-  expect_as_model(Pass { flights, issued }, from, shifted(from, days_swept))
+  expect_as_model(pass, from, shifted(from, days_swept))
 }

@@ -1,4 +1,4 @@
-import ./helpers { barcode_of, issued_on, on, world }
+import ./helpers { Stop, barcode_of, nth_airport, on, pass_for, world }
 
 fn judge(day: Int, scanned: Str, issued: Str? = none) -> Verdict {
   resolve(barcode.parse(barcode_of([("LHRJFK", day)], issued)), world, on(scanned))
@@ -60,19 +60,17 @@ fn fly(
   hops: [(airports.Offset, Duration)],
 ) -> RealTrip {
   var departure = issued_at, departures = List<Moment>()
-  var flights = List<Flight>(), true_dates = List<Date>(), offsets: Offsets = Map()
+  var stops = List<Stop>(), offsets: Offsets = Map()
   for index, (offset, wait) in hops {
-    origin: Airport = "ABCDEFGHI"[index..index + 1].repeat(3)
+    origin = nth_airport(index)
     offsets[origin] = offset
     departure += wait
     departures.push(departure)
-    date = local_date(departure, offset)
-    true_dates.push(date)
-    flights.push(Flight { origin, destination: "ZZZ", day: date.day_of_year() })
+    stops.push(Stop { origin, date: local_date(departure, offset) })
   }
 
-  issued = issuer.map(offset => issued_on(local_date(issued_at, offset)))
-  RealTrip { pass: Pass { flights, issued }, offsets, true_dates, departures }
+  pass = pass_for(stops, issuer.map(offset => local_date(issued_at, offset)))
+  RealTrip { pass, offsets, true_dates: stops.map(stop => stop.date), departures }
 }
 
 fn RealTrip.last_departure(self) -> Moment { @departures[@departures.size - 1] }
