@@ -9,316 +9,12 @@ const sample_passes: [u8] = embed "../samples/passes.txt"
 const sample_saved: [u8] = embed "../samples/saved.txt"
 const sample_airports: [u8] = embed "../samples/airports.csv"
 
-fn with_samples(scene: fn()) {
+// The machine has the files passes and airports, from samples/.
+pub fn with_samples(scene: fn()) {
   scenarios.run(main, autostart: false, () => {
     write_file("passes", sample_passes)
     write_file("airports", sample_airports)
     scene()
-  })
-}
-
-test "resolve dates each pass" with scenarios {
-  with_samples(() => {
-    stdout = """
-      line,flights,visible,status,dates,reason
-      1,LHR-JFK,yes,current,2027-01-05,
-      2,LHR-DXB DXB-DEL,yes,current,2026-12-31 2027-01-01,
-      3,AKL-HNL HNL-LAX,yes,current,2027-01-01 2026-12-31,
-      4,JFK-LHR,no,expired,2026-12-06,
-      5,DEL-LHR,yes,uncertain,2026-06-19 or 2027-06-19,
-      6,DEL-LHR,no,expired,2026-06-19,
-      7,LHR-DEL,yes,current,2027-01-20,
-      8,JFK-LAX,yes,undated,,no plausible dates
-
-      """
-    expect run_command("resolve passes --airports airports --scanned 2026-12-20")
-      == CommandResult { stdout }
-  })
-}
-
-test "resolve prints why a pass is undated" with scenarios {
-  with_samples(() => {
-    barcodes = [
-      barcode_of([("LHRJFK", 5)], "6357"),
-      barcode_of([("LHRJFK", 5)], "6366"),
-      barcode_of([("LHRSYD", 5), ("SYDAKL", 7)], "6356"),
-      barcode_of([("LHRJFK", 300)], "6356"),
-    ]
-    stdout = """
-      line,flights,visible,status,dates,reason
-      1,LHR-JFK,yes,undated,,issued after the scan date
-      2,LHR-JFK,yes,undated,,the issue date doesn't exist
-      3,LHR-SYD SYD-AKL,yes,undated,,no offset for SYD
-      4,LHR-JFK,yes,undated,,no plausible dates
-
-      """
-    expect run_command(
-      "resolve - --airports airports --scanned 2026-12-20",
-      input: barcodes.join("\n"),
-    ) == CommandResult { stdout }
-  })
-}
-
-test "the scan date is today unless it's given" with scenarios {
-  with_samples(() => {
-    today = time.date(Clock.now())
-    input = barcode_of([("LHRJFK", today.day_of_year())])
-    expect run_command("resolve - --airports airports", input: input)
-      == CommandResult { stdout: "{report.resolve_header}1,LHR-JFK,yes,current,{today},\n" }
-  })
-}
-
-test "a damaged barcode is reported, and the rest are still read" with scenarios {
-  with_samples(() => {
-    input = "\r\nM1DOE\r\n{barcode_of([("SYDJFK", 5)])}\r\n"
-    expect run_command("resolve - --airports airports", input: input) == CommandResult {
-      exit_code: 1,
-      stdout: "{report.resolve_header}3,SYD-JFK,yes,undated,,no offset for SYD\n",
-      stderr: "passdate: line 2: the barcode is cut short\n",
-    }
-  })
-}
-
-test "a pass that shares a line with a signed one isn't silently dropped" with scenarios {
-  with_samples(() => {
-    // A scanner may end each barcode with a lone CR, and files may be joined with no line break.
-    input =
-      barcode_of([("LHRJFK", 5)]) + "^108GIWVC5EH" + each("\r", "") + barcode_of([("JFKLHR", 20)])
-    expect run_command("resolve - --airports airports", input: input) == CommandResult {
-      exit_code: 1,
-      stdout: report.resolve_header,
-      stderr: "passdate: line 1: the line holds more than one barcode\n",
-    }
-  })
-}
-
-test "a pass that fills another's cut-short section isn't silently dropped" with scenarios {
-  with_samples(() => {
-    input = "M1DOE/JANE            EABC123 LHRJFKXY 0123 005Y012A0034 148>6070WW6353\r"
-      + "M1ROE/RICHARD         EDEF456 JFKLHRXY 0124 020Y012A0034 100\n"
-      + "M1DOE/JANE            EABC123 LHRJFKXY 0123 005Y012A0034 100\n"
-    expect run_command("resolve - --airports airports --scanned 2026-12-20", input: input)
-      == CommandResult {
-        exit_code: 1,
-        stdout: "{report.resolve_header}2,LHR-JFK,yes,current,2027-01-05,\n",
-        stderr: "passdate: line 1: the line holds more than one barcode\n",
-      }
-  })
-}
-
-test "a pass whose issue date can't be read is dated from its flights" with scenarios {
-  with_samples(() => {
-    barcodes = [
-      "M1DOE/JANE            EABC123 LHRJFKXY 0123 005Y012A0034 10B>6070WW 353",
-      "M1DOE/JANE            EABC123 LHRJFKXY 0123 005Y012A0034 10B>6070WW6000",
-      "M1DOE/JANE            EABC123 LHRJFKXY 0123 005Y012A0034 10B>6070WW6367",
-      "M1DOE/JANE            EABC123 DELLHRXY 0123 170Y012A0034 10B>6070WW 169",
-      "M1DOE/JANE            EABC123 DELLHRXY 0123 170Y012A0034 10B<6070WW6169",
-      "M1DOE/JANE            EABC123 DELLHRXY 0123 170Y012A0034 10B>6ZZ0WW6169",
-      "M1DOE/JANE            EABC123 DELLHRXY 0123 170Y012A0034 10B>6180WW6169",
-    ]
-    stdout = """
-      line,flights,visible,status,dates,reason
-      1,LHR-JFK,yes,current,2027-01-05,
-      2,LHR-JFK,yes,current,2027-01-05,
-      3,LHR-JFK,yes,current,2027-01-05,
-      4,DEL-LHR,yes,uncertain,2026-06-19 or 2027-06-19,
-      5,DEL-LHR,yes,uncertain,2026-06-19 or 2027-06-19,
-      6,DEL-LHR,yes,uncertain,2026-06-19 or 2027-06-19,
-      7,DEL-LHR,yes,uncertain,2026-06-19 or 2027-06-19,
-
-      """
-    expect run_command(
-      "resolve - --airports airports --scanned 2026-12-20",
-      input: barcodes.join("\n"),
-    ) == CommandResult { stdout }
-  })
-}
-
-test "an impossible issue date, a bad flight and stray text are each still reported"
-    with scenarios {
-  with_samples(() => {
-    barcodes = [
-      "M1DOE/JANE            EABC123 LHRJFKXY 0123 005Y012A0034 10B>6070WW6366",
-      "M1DOE/JANE            EABC123 LHRJFKXY 0123 367Y012A0034 100",
-      "M1DOE/JANE            EABC123 LHRJFKXY 0123 005Y012A0034 10G",
-      "M1DOE/JANE            EABC123 LHRJFKXY 0123 005Y012A0034 100ABC123 JFKLHRXY 0123 020Y012A0034 100",
-    ]
-    stdout = """
-      line,flights,visible,status,dates,reason
-      1,LHR-JFK,yes,undated,,the issue date doesn't exist
-
-      """
-    stderr = """
-      passdate: line 2: a flight's day isn't from 001 to 366
-      passdate: line 3: a section's size isn't two hex digits
-      passdate: line 4: what follows the last flight isn't a signature
-
-      """
-    expect run_command(
-      "resolve - --airports airports --scanned 2026-12-20",
-      input: barcodes.join("\n"),
-    ) == CommandResult { exit_code: 1, stdout, stderr }
-  })
-}
-
-test "a pass whose trailing spaces were trimmed keeps its row" with scenarios {
-  with_samples(() => {
-    barcodes = [
-      "M1DOE/JANE            EABC123 LHRJFKXY 0123 005Y012A0034 148>6180WW6353BXY              2A1251234567890 0XY",
-      "M1DOE/JANE            EABC123 DELLHRXY 0123 170Y012A0034 148>6180WW6169BXY              2A1251234567890 0XY\r",
-      "M1DOE/JANE            EABC123 DELLHRXY 0123 170Y012A0034 148>6180WW6169BXY              2A1251234567890 0XY                         ",
-      "M2DOE/JANE            EABC123 LHRDXBXY 0123 365Y012A0034 148>6180WW6353BXY              2A1251234567890 0XY                         ABC123 DXBDELXY 0123 001Y012A0034 12C2A1251234567890 0XY",
-      "M1DOE/JANE            EABC123 LHRJFKXY 0123 005Y012A0034 104",
-    ]
-    stdout = """
-      line,flights,visible,status,dates,reason
-      1,LHR-JFK,yes,current,2027-01-05,
-      2,DEL-LHR,no,expired,2026-06-19,
-      3,DEL-LHR,no,expired,2026-06-19,
-      4,LHR-DXB DXB-DEL,yes,current,2026-12-31 2027-01-01,
-      5,LHR-JFK,yes,current,2027-01-05,
-
-      """
-    expect run_command(
-      "resolve - --airports airports --scanned 2026-12-20",
-      input: barcodes.join("\n"),
-    ) == CommandResult { stdout }
-  })
-}
-
-test "a line is cut short unless it reaches its last section" with scenarios {
-  with_samples(() => {
-    barcodes = [
-      "M2DOE/JANE            EABC123 LHRDXBXY 0123 365Y012A0034 148>6180WW6353BXY              2A1251234567890 0XY",
-      "M1DOE/JANE            EABC123 LHRJFKXY 0123 005Y012A0034 10",
-      "M1DOE/JANE            EABC123 DELLHRXY 0123 170Y012A0034 10B>6070WW61",
-    ]
-    stdout = """
-      line,flights,visible,status,dates,reason
-      3,DEL-LHR,yes,uncertain,2026-06-19 or 2027-06-19,
-
-      """
-    stderr = """
-      passdate: line 1: the barcode is cut short
-      passdate: line 2: the barcode is cut short
-
-      """
-    expect run_command(
-      "resolve - --airports airports --scanned 2026-12-20",
-      input: barcodes.join("\n"),
-    ) == CommandResult { exit_code: 1, stdout, stderr }
-  })
-}
-
-test "a second barcode is noticed if either is trimmed or has an odd issue date" with scenarios {
-  with_samples(() => {
-    barcodes = [
-      "M1DOE/JANE            EABC123 LHRJFKXY 0123 005Y012A0034 1FF>6070WW6353M1ROE/RICHARD         EDEF456 JFKLHRXY 0124 020Y012A0034 100",
-      "M1DOE/JANE            EABC123 LHRJFKXY 0123 005Y012A0034 100^108GIWVC5EHM1DOE/JANE            EABC123 JFKLHRXY 0123 020Y012A0034 148>6180WW6353BXY              2A1251234567890 0XY",
-      "M1DOE/JANE            EABC123 LHRJFKXY 0123 005Y012A0034 100^108GIWVC5EH\rM1DOE/JANE            EABC123 JFKLHRXY 0123 020Y012A0034 10B>6070WW6000",
-    ]
-    stdout = """
-      line,flights,visible,status,dates,reason
-
-      """
-    stderr = """
-      passdate: line 1: the line holds more than one barcode
-      passdate: line 2: the line holds more than one barcode
-      passdate: line 3: the line holds more than one barcode
-
-      """
-    expect run_command(
-      "resolve - --airports airports --scanned 2026-12-20",
-      input: barcodes.join("\n"),
-    ) == CommandResult { exit_code: 1, stdout, stderr }
-  })
-}
-
-test "a frequent flyer number doesn't make one pass count as two" with scenarios {
-  with_samples(() => {
-    lines = [
-      "M2DOE/JANE            EABCDEFGLHRDXBXY 0123 010Y012A0034 142>60B0WW7008BXY 2A12512345678900 XY XY M1234567         20KN0000000ABCDEFGDXBDELXY 0123 011Y012A0034 100",
-      "M2DOE/JANE            EABCDEFGLHRDXBXY 0123 010Y012A0034 141>60B0WW7008BXY 2A12512345678900 XY XY M1234567         20KN000000ABCDEFGDXBDELXY 0123 011Y012A0034 100",
-      "M2DOE/JANE            EABCDEFGLHRDXBXY 0123 010Y012A0034 142>60B0WW7008BXY 2A12512345678900 XY XY M1234567         20KN0000000ABCDEFGDXBDELXY 0123 011Y012A0134 100",
-    ]
-    stdout = """
-      line,flights,visible,status,dates,reason
-      1,LHR-DXB DXB-DEL,yes,current,2027-01-10 2027-01-11,
-      2,LHR-DXB DXB-DEL,yes,current,2027-01-10 2027-01-11,
-      3,LHR-DXB DXB-DEL,yes,current,2027-01-10 2027-01-11,
-
-      """
-    expect run_command(
-      "resolve - --airports airports --scanned 2027-01-09",
-      input: lines.join("\n"),
-    ) == CommandResult { stdout }
-  })
-}
-
-test "a second barcode counts if it has a slash in its name or follows the last flight"
-    with scenarios {
-  with_samples(() => {
-    lines = [
-      "M1DOE/JANE            EABC123 LHRJFKXY 0123 010Y012A0034 1FF>600M1SUKARNO             EABC123 JFKLHRXY 0123 020Y012A0034 100",
-      "M2DOE/JANE            EABC123 LHRJFKXY 0123 010Y012A0034 11B>600M1DOE/JANE            EABC123 JFKLHRXY 0123 020Y012A0034 100",
-      "M1DOE/JANE            EABC123 LHRJFKXY 0123 010Y012A0034 100^108GIWVC5EHM1SUKARNO             EABC123 JFKLHRXY 0123 020Y012A0034 100",
-    ]
-    stderr = """
-      passdate: line 1: the line holds more than one barcode
-      passdate: line 2: the line holds more than one barcode
-      passdate: line 3: the line holds more than one barcode
-
-      """
-    expect run_command(
-      "resolve - --airports airports --scanned 2027-01-09",
-      input: lines.join("\n"),
-    ) == CommandResult { exit_code: 1, stdout: report.resolve_header, stderr }
-  })
-}
-
-test "a name in UTF-8 may be padded by characters or by bytes" with scenarios {
-  with_samples(() => {
-    lines = [
-      "M1MÜLLER/JANE         EABC123 LHRJFKXY 0123 010Y012A0034 100",
-      "M1MÜLLER/JANE        EABC123 LHRJFKXY 0123 010Y012A0034 100",
-      "M1NGUYỄN/THỊ          EABC123 DELLHRXY 0123 170Y012A0034 10B>6070WW7009",
-      "M1GARCÍA MUÑOZ/MARÍA ÉEABC123 LHRJFKXY 0123 010Y012A0034 100",
-      "M1MÜLLER/JANE         EABCDEFGLHRJFKXY 00123010Y012A0034 100",
-    ]
-    stdout = """
-      line,flights,visible,status,dates,reason
-      1,LHR-JFK,yes,current,2027-01-10,
-      2,LHR-JFK,yes,current,2027-01-10,
-      3,DEL-LHR,yes,current,2027-06-19,
-      4,LHR-JFK,yes,current,2027-01-10,
-      5,LHR-JFK,yes,current,2027-01-10,
-
-      """
-    expect run_command(
-      "resolve - --airports airports --scanned 2027-01-09",
-      input: lines.join("\n"),
-    ) == CommandResult { stdout }
-  })
-}
-
-test "a second barcode is noticed if either has an accent in its name" with scenarios {
-  with_samples(() => {
-    lines = [
-      "M1DOE/JANE            EABC123 LHRJFKXY 0123 010Y012A0034 100^108GIWVC5EH\rM1MÜLLER/JANE         EABC123 JFKLHRXY 0123 020Y012A0034 100",
-      "M1MÜLLER/JANE        EABC123 LHRJFKXY 0123 010Y012A0034 100^108GIWVC5EHM1BJÖRK               EABC123 JFKLHRXY 0123 020Y012A0034 100",
-      "M1MÜLLER/JANE         EABC123 LHRJFKXY 0123 010Y012A0034 100^108GIWVC5EHM1MÜLLER/JANE        EABC123 JFKLHRXY 0123 020Y012A0034 100",
-    ]
-    stderr = """
-      passdate: line 1: the line holds more than one barcode
-      passdate: line 2: the line holds more than one barcode
-      passdate: line 3: the line holds more than one barcode
-
-      """
-    expect run_command(
-      "resolve - --airports airports --scanned 2027-01-09",
-      input: lines.join("\n"),
-    ) == CommandResult { exit_code: 1, stdout: report.resolve_header, stderr }
   })
 }
 
@@ -342,86 +38,6 @@ test "swapping the two files doesn't print a passenger's name or booking code" w
     stderr = "passdate: passes: \"airport: there's no column with this name, on line 1\"\n"
     expect run_command("resolve airports --airports passes")
       == CommandResult { exit_code: 2, stderr }
-  })
-}
-
-test "sweep lists the passes that the old function wrongly hides" with scenarios {
-  with_samples(() => {
-    stdout = """
-      line,flights,hidden_from,hidden_to,old_date,status,dates,reason
-      1,LHR-JFK,2026-12-01,2026-12-31,2026-01-05,current,2027-01-05,
-      2,LHR-DXB DXB-DEL,2026-12-01,2026-12-31,2026-01-01,current,2026-12-31 2027-01-01,
-      5,DEL-LHR,2026-12-01,2026-12-31,2026-06-19,uncertain,2026-06-19 or 2027-06-19,
-      7,LHR-DEL,2026-12-17,2026-12-31,2026-01-20,current,2027-01-20,
-
-      """
-    expect run_command("sweep passes --airports airports --from 2026-12-01 --to 2027-01-31")
-      == CommandResult { stdout }
-  })
-}
-
-test "sweep lists an undated pass for every reason but being issued later" with scenarios {
-  with_samples(() => {
-    barcodes = [
-      barcode_of([("LHRJFK", 5)], "6357"),
-      barcode_of([("LHRJFK", 5)], "6366"),
-      barcode_of([("SYDAKL", 5)], "6356"),
-      barcode_of([("LHRJFK", 300)], "6356"),
-    ]
-    stdout = """
-      line,flights,hidden_from,hidden_to,old_date,status,dates,reason
-      2,LHR-JFK,2026-12-19,2026-12-20,2026-01-05,undated,,the issue date doesn't exist
-      3,SYD-AKL,2026-12-20,2026-12-20,2026-01-05,undated,,no offset for SYD
-      4,LHR-JFK,2026-12-20,2026-12-20,2026-10-27,undated,,no plausible dates
-
-      """
-    command = "sweep - --airports airports --from 2026-12-19 --to 2026-12-20"
-    expect run_command(command, input: barcodes.join("\n")) == CommandResult { stdout }
-  })
-}
-
-test "sweep reads trimmed passes and odd issue dates too" with scenarios {
-  with_samples(() => {
-    barcodes = [
-      "M1DOE/JANE            EABC123 LHRJFKXY 0123 020Y012A0034 148>6180WW6353BXY              2A1251234567890 0XY",
-      "M1DOE/JANE            EABC123 LHRJFKXY 0123 020Y012A0034 148>6180WW 353BXY              2A1251234567890 0XY",
-    ]
-    stdout = """
-      line,flights,hidden_from,hidden_to,old_date,status,dates,reason
-      1,LHR-JFK,2026-12-17,2026-12-31,2026-01-20,current,2027-01-20,
-      2,LHR-JFK,2026-12-01,2026-12-31,2026-01-20,current,2027-01-20,
-
-      """
-    expect run_command(
-      "sweep - --airports airports --from 2026-12-01 --to 2027-01-31",
-      input: barcodes.join("\n"),
-    ) == CommandResult { stdout }
-  })
-}
-
-test "sweep reads an accent and a frequent flyer number too" with scenarios {
-  with_samples(() => {
-    lines = [
-      "M1MÜLLER/JANE         EABC123 LHRJFKXY 0123 010Y012A0034 100",
-      "M2DOE/JANE            EABCDEFGLHRDXBXY 0123 010Y012A0034 142>60B0WW6353BXY 2A12512345678900 XY XY M1234567         20KN0000000ABCDEFGDXBDELXY 0123 011Y012A0034 100",
-    ]
-    stdout = """
-      line,flights,hidden_from,hidden_to,old_date,status,dates,reason
-      1,LHR-JFK,2026-12-01,2026-12-31,2026-01-10,current,2027-01-10,
-      2,LHR-DXB DXB-DEL,2026-12-17,2026-12-31,2026-01-11,current,2027-01-10 2027-01-11,
-
-      """
-    expect run_command(
-      "sweep - --airports airports --from 2026-12-01 --to 2027-01-31",
-      input: lines.join("\n"),
-    ) == CommandResult { stdout }
-  })
-}
-
-test "a sweep can't run backward" with scenarios {
-  with_samples(() => {
-    refusal = run_command("sweep passes --airports airports --from 2027-01-02 --to 2027-01-01")
-    expect refusal.exit_code == 2 and refusal.stderr.contains("--from is after --to")
   })
 }
 
