@@ -157,3 +157,25 @@ test "only wallet takes --keep, and its help shows it" with scenarios {
     }
   })
 }
+
+test "--keep 0 hides a pass of several flights only once its last is gone" with scenarios {
+  with_samples(() => {
+    lines = [
+      "2027-03-09,M1DOE/JANE            EABC123 LHRJFKXY 0123 069Y012A0034 100",
+      "2027-03-09,M1DOE/JANE            EABC123 JFKLAXXY 0123 069Y012A0034 100",
+      "2027-03-09,M1DOE/JANE            EABC123 JFKLHRXY 0123 068Y012A0034 100",
+      "2027-03-09,M2DOE/JANE            EABC123 JFKLHRXY 0123 069Y012A0034 100ABC123 LHRDELXY 0123 069Y012A0034 100",
+      "2027-03-09,M2DOE/JANE            EABC123 AKLHNLXY 0123 070Y012A0034 100ABC123 HNLLAXXY 0123 069Y012A0034 100",
+    ]
+    stdout = """
+      lines,flights,visible,status,dates,reason,next_flight,next_date
+      2,JFK-LAX,yes,current,2027-03-10,,JFK-LAX,2027-03-10
+      5,AKL-HNL HNL-LAX,yes,current,2027-03-11 2027-03-10,,AKL-HNL HNL-LAX,2027-03-11 2027-03-10
+      1,LHR-JFK,no,expired,2027-03-10,,,
+      4,JFK-LHR LHR-DEL,no,expired,2027-03-10 2027-03-10,,,
+      3,JFK-LHR,no,expired,2027-03-09,,,
+
+      """
+    expect run_wallet_on(lines, "2027-03-11", keep: "0") == CommandResult { stdout }
+  })
+}

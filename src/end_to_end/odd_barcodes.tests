@@ -144,3 +144,28 @@ test "a name in UTF-8 may be padded by characters or by bytes" with scenarios {
     ) == CommandResult { stdout }
   })
 }
+
+// The first three have a digit for their cabin, which breaks the standard. README.md gives the
+// third one's wrong row as a limit.
+test "characters win when a barcode can be read both ways" with scenarios {
+  with_samples(() => {
+    lines = [
+      "M2MÜLLER/JANE        EABC123 LHRJFKXYZ0123 0101012A0034 103E  ABC123 JFKLHRXY 0123 020Y012A0034 100",
+      "M2MÜLLER/JANE        EABC123 LHRJFKXYZ0123 0101012A0034 103E  ABC123 JFKLHRXY 0123 020Y012A0034 100M1SUKARNO             EABC123 DELDXBXY 0123 009Y012A0034 100",
+      "M1MÜLLER/JANE        EABC123 LHRJFKXYZ0123 0101012A0034 103E",
+      "M1DOE/JANE            EÄBC123LHRJFKXY 0123 069Y012A0034 100",
+    ]
+    stdout = """
+      line,flights,visible,status,dates,reason
+      1,LHR-JFK JFK-LHR,yes,current,2027-01-10 2027-01-20,
+      3,HRJ-FKX,yes,undated,,no offset for HRJ
+      4,LHR-JFK,yes,current,2027-03-10,
+
+      """
+    stderr = "passdate: line 2: the line holds more than one barcode\n"
+    expect run_command(
+      "resolve - --airports airports --scanned 2027-01-09",
+      input: lines.join("\n"),
+    ) == CommandResult { exit_code: 1, stdout, stderr }
+  })
+}

@@ -1,8 +1,8 @@
 // The resolve command's rows and options.
 import time
 import server/scenarios { CommandResult, run_command }
-import ../helpers { barcode_of }
-import ../main { with_samples }
+import ../helpers { barcode_of, world }
+import ../main { with_airports, with_samples }
 import ../report
 
 test "resolve dates each pass" with scenarios {
@@ -53,5 +53,64 @@ test "the scan date is today unless it's given" with scenarios {
     input = barcode_of([("LHRJFK", today.day_of_year())])
     expect run_command("resolve - --airports airports", input: input)
       == CommandResult { stdout: "{report.resolve_header}1,LHR-JFK,yes,current,{today},\n" }
+  })
+}
+
+test "resolve dates flights over a leap year's end and the date line" with scenarios {
+  var offsets = copy world
+  offsets["CXI"] = 14 * 60
+  offsets["PPG"] = -11 * 60
+  with_airports(offsets, () => {
+    lines = [
+      "M1DOE/JANE            EABC123 LHRJFKXY 0123 366Y012A0034 100",
+      "M2DOE/JANE            EABC123 AKLHNLXY 0123 001Y012A0034 100ABC123 HNLLAXXY 0123 366Y012A0034 100",
+      "M2DOE/JANE            EABC123 CXIPPGXY 0123 001Y012A0034 100ABC123 PPGHNLXY 0123 365Y012A0034 100",
+      "M2DOE/JANE            EABC123 AKLPPGXY 0123 001Y012A0034 100ABC123 PPGHNLXY 0123 365Y012A0034 100",
+      "M1DOE/JANE            EABC123 LHRJFKXY 0123 060Y012A0034 100",
+    ]
+    stdout = """
+      line,flights,visible,status,dates,reason
+      1,LHR-JFK,yes,current,2028-12-31,
+      2,AKL-HNL HNL-LAX,yes,current,2029-01-01 2028-12-31,
+      3,CXI-PPG PPG-HNL,yes,current,2029-01-01 2028-12-30,
+      4,AKL-PPG PPG-HNL,yes,undated,,no plausible dates
+      5,LHR-JFK,yes,current,2029-03-01,
+
+      """
+    expect run_command(
+      "resolve - --airports airports --scanned 2028-12-30",
+      input: lines.join("\n"),
+    ) == CommandResult { stdout }
+  })
+}
+
+test "resolve changes its answer just past 270 days, and just past two" with scenarios {
+  with_samples(() => {
+    lines = [
+      "M1DOE/JANE            EABC123 LHRJFKXY 0123 271Y012A0034 100",
+      "M1DOE/JANE            EABC123 LHRJFKXY 0123 272Y012A0034 100",
+      "M1DOE/JANE            EABC123 LHRJFKXY 0123 005Y012A0034 10B>6070WW7003",
+      "M1DOE/JANE            EABC123 LHRJFKXY 0123 005Y012A0034 10B>6070WW7004",
+      "M1DOE/JANE            EABC123 CDGJFKXY 0123 005Y012A0034 10B>6070WW7004",
+      "M1DOE/JANE            EABC123 CDGJFKXY 0123 005Y012A0034 100",
+      "M1DOE/JANE            EABC123 LHRJFKXY 0123 364Y012A0034 100",
+      "M1DOE/JANE            EABC123 LHRJFKXY 0123 363Y012A0034 100",
+    ]
+    stdout = """
+      line,flights,visible,status,dates,reason
+      1,LHR-JFK,yes,uncertain,2026-09-28 or 2027-09-28,
+      2,LHR-JFK,no,expired,2026-09-29,
+      3,LHR-JFK,yes,current,2027-01-05,
+      4,LHR-JFK,yes,undated,,issued after the scan date
+      5,CDG-JFK,yes,undated,,issued after the scan date
+      6,CDG-JFK,yes,undated,,no offset for CDG
+      7,LHR-JFK,yes,current,2026-12-30,
+      8,LHR-JFK,no,expired,2026-12-29,
+
+      """
+    expect run_command(
+      "resolve - --airports airports --scanned 2027-01-01",
+      input: lines.join("\n"),
+    ) == CommandResult { stdout }
   })
 }

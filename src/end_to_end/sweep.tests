@@ -79,6 +79,31 @@ test "sweep reads an accent and a frequent flyer number too" with scenarios {
 test "a sweep can't run backward" with scenarios {
   with_samples(() => {
     refusal = run_command("sweep passes --airports airports --from 2027-01-02 --to 2027-01-01")
-    expect refusal.exit_code == 2 and refusal.stderr.contains("--from is after --to")
+    expect refusal.exit_code == 2 and refusal.stdout == ""
+    expect refusal.stderr.contains("--from is after --to")
+  })
+}
+
+test "sweep gives each run of dates a row, and goes on past a damaged line" with scenarios {
+  with_samples(() => {
+    lines = [
+      "M1DOE/JANE            EABC123 LHRJFKXY 0123 005Y012A0034 100",
+      "S1DOE/JANE            EABC123 LHRJFKXY 0123 005Y012A0034 100",
+      "M1DOE/JANE            EABC123 CDGJFKXY 0123 005Y012A0034 10B>6070WW6360",
+      "M1DOE/JANE            EABC123 DELLHRXY 0123 170Y012A0034 10B>6070WW6169",
+    ]
+    stdout = """
+      line,flights,hidden_from,hidden_to,old_date,status,dates,reason
+      1,LHR-JFK,2026-04-10,2026-10-02,2026-01-05,uncertain,2026-01-05 or 2027-01-05,
+      1,LHR-JFK,2026-10-03,2026-12-31,2026-01-05,current,2027-01-05,
+      3,CDG-JFK,2026-12-24,2026-12-31,2026-01-05,undated,,no offset for CDG
+      3,CDG-JFK,2027-01-08,2027-01-31,2027-01-05,undated,,no offset for CDG
+
+      """
+    stderr = "passdate: line 2: a barcode begins with M and a count of flights from 1 to 9\n"
+    expect run_command(
+      "sweep - --airports airports --from 2026-01-01 --to 2027-01-31",
+      input: lines.join("\n"),
+    ) == CommandResult { exit_code: 1, stdout, stderr }
   })
 }

@@ -291,3 +291,28 @@ test "an empty wallet has just its header" with scenarios {
       == CommandResult { stdout: report.wallet_header }
   })
 }
+
+test "a trailing tab, another seat or a signature makes a separate pass" with scenarios {
+  with_samples(() => {
+    lines = [
+      "2027-03-09,M1DOE/JANE            EABC123 LHRJFKXY 0123 069Y012A0034 100",
+      "2027-03-09,M1DOE/JANE            EABC123 LHRJFKXY 0123 069Y012A0034 100\t",
+      "2027-03-09,M1DOE/JANE            EABC123 LHRJFKXY 0123 069Y014C0034 100",
+      "2027-03-09,M1DOE/JANE            EABC123 LHRJFKXY 0123 069Y012A0034 100^108GIWVC5EH",
+      "2027-03-09,M1DOE/JANE            EABC123 LHRJFKXY 0123 069Y012A0034 100   ",
+      "2027-03-09,M1DOE, JR/AL          EABC123 LHRJFKXY 0123 069Y012A0034 100",
+      "2027-03-09,M1DOE/JANE            EABC123 LHRJFKXY 0123 068Y012A0034 100",
+    ]
+    stdout = """
+      lines,flights,visible,status,dates,reason,next_flight,next_date
+      1 5,LHR-JFK,yes,current,2027-03-10,,,
+      2,LHR-JFK,yes,current,2027-03-10,,,
+      3,LHR-JFK,yes,current,2027-03-10,,,
+      4,LHR-JFK,yes,current,2027-03-10,,,
+      6,LHR-JFK,yes,current,2027-03-10,,,
+      7,LHR-JFK,no,expired,2027-03-09,,,
+
+      """
+    expect run_wallet_on(lines, "2027-03-17", keep: "+007") == CommandResult { stdout }
+  })
+}
