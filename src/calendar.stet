@@ -3,6 +3,8 @@ import time { Date }
 
 pub type DayOfYear = Int where 1 <= it <= 366
 
+pub const minutes_per_day = 24 * 60
+
 pub spec fn is_leap_year(year: Int) -> Bool {
   year % 4 == 0 and (year % 100 != 0 or year % 400 == 0)
 }

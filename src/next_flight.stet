@@ -2,7 +2,8 @@
 import time { Date }
 import ./airports { Offsets }
 import ./barcode { Flight }
-import ./readings { Reading, minutes_per_day }
+import ./calendar { minutes_per_day }
+import ./readings { Reading }
 import ./wallet_rules { is_due, is_gone, is_next_in, is_soonest }
 
 // `at` is the flight's position in the barcode. `later_due` has the dates of the flights that

@@ -1,9 +1,10 @@
-// What makes a reading plausible. The claims judge readings.stet and verdict.stet by these
-// definitions, which share none of their code or constants.
+// What makes a reading plausible, and how a pass's readings compare. The claims judge readings.stet
+// and verdict.stet by these definitions, which share none of their code or constants.
 import time { Date }
 import ./airports { Offsets }
 import ./barcode { Flight, IssueDate, Pass }
-import ./readings { Anchor, Leg }
+import ./calendar
+import ./readings { Anchor, Leg, Reading }
 
 pub spec fn is_reading(dates: [Date], pass: Pass, offsets: Offsets, scanned: Date) -> Bool {
   has_offsets(pass.flights, offsets) and any anchor: Anchor {
@@ -76,4 +77,26 @@ pub spec fn lies_near(dates: [Date], anchor: Anchor) -> Bool {
   dates.size > 0
     and dates[0].day_number() <= anchor.date.day_number() + 270
     and dates[dates.size - 1].day_number() >= anchor.date.day_number() - days_before
+}
+
+pub spec fn are_earliest_first(found: [Reading]) -> Bool {
+  every dates in found { dates.size > 0 } and every later in 0..found.size {
+    every earlier in 0..later {
+      found[earlier][0].day_number() < found[later][0].day_number()
+    }
+  }
+}
+
+// Two readings of the same flights are the same throughout, or else at least a year apart
+// throughout.
+pub proof fn readings_are_a_year_apart(one: [Date], other: [Date], legs: [Leg], at: Int) {
+  require is_one_trip(one, legs), runs_in_order(one, legs), 0 <= at < legs.size
+  require is_one_trip(other, legs), runs_in_order(other, legs)
+  claim if one[0] == other[0] { one[at] == other[at] }
+  claim if one[0].day_number() < other[0].day_number() {
+    one[at].day_number() + 365 <= other[at].day_number()
+  }
+
+  calendar.day_recurs_yearly(one[at], other[at])
+  if at > 0 { readings_are_a_year_apart(one, other, legs, at - 1) }
 }

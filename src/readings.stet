@@ -1,7 +1,7 @@
 // Finds the plausible readings of a pass. A reading gives a date to each of its flights.
 import time { Date, days_between }
 import ./airports { Offset }
-import ./calendar { DayOfYear, date_in_year }
+import ./calendar { DayOfYear, date_in_year, minutes_per_day }
 import ./plausible { is_one_trip, is_plausible, lies_near, midnight, runs_in_order }
 
 // The furthest that a trip lies from its anchor, or a flight from the one before. It's under a
@@ -120,8 +120,6 @@ fn is_near(dates: [Date], anchor: Anchor) -> Bool {
   days_between(anchor.date, dates[0]) <= max_days_apart
     and days_between(dates[dates.size - 1], anchor.date) <= anchor.event.max_days_after_trip
 }
-
-pub const minutes_per_day = 24 * 60
 
 // A flight may leave at any time on its local day, so that day has to end after every earlier
 // flight's begins. Comparing neighbors alone would let a trip creep backward.

@@ -4,7 +4,10 @@ import time { Date }
 import ./airports { Offset, Offsets }
 import ./barcode { Pass }
 import ./calendar
-import ./plausible { is_anchor, is_one_trip, is_plausible, is_reading, runs_in_order, with_offsets }
+import ./plausible {
+  is_anchor, is_one_trip, is_plausible, is_reading, readings_are_a_year_apart, runs_in_order,
+  with_offsets,
+}
 import ./readings { Anchor, Leg, Reading }
 import ./verdict { resolve }
 
@@ -132,18 +135,6 @@ proof fn near_reading_is_unique(dates: [Date], other: [Date], legs: [Leg], ancho
   prove every at in 0..dates.size { other[at] == dates[at] } by {
     readings_are_a_year_apart(dates, other, legs, at)
   }
-}
-
-pub proof fn readings_are_a_year_apart(one: [Date], other: [Date], legs: [Leg], at: Int) {
-  require is_one_trip(one, legs), runs_in_order(one, legs), 0 <= at < legs.size
-  require is_one_trip(other, legs), runs_in_order(other, legs)
-  claim if one[0] == other[0] { one[at] == other[at] }
-  claim if one[0].day_number() < other[0].day_number() {
-    one[at].day_number() + 365 <= other[at].day_number()
-  }
-
-  calendar.day_recurs_yearly(one[at], other[at])
-  if at > 0 { readings_are_a_year_apart(one, other, legs, at - 1) }
 }
 
 proof fn true_dates_are_a_reading(trip: Trip, pass: Pass, offsets: Offsets, dates: Reading) {

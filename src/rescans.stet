@@ -3,12 +3,12 @@ import time { Date }
 import ./airports { Offsets }
 import ./barcode { Pass }
 import ./next_flight
-import ./plausible { is_reading }
+import ./plausible { are_earliest_first, is_reading }
 import ./readings { Reading }
 import ./verdict { DaysKept, Verdict }
 import ./wallet_rules {
-  are_earliest_first, are_told_apart_by_first_date, is_offered, is_ruled_out, is_saved_reading,
-  is_shared, is_verdict_for,
+  are_told_apart_by_first_date, is_offered, is_ruled_out, is_saved_reading, is_shared,
+  is_verdict_for,
 }
 
 // Today and keep only decide whether a pass with one reading has expired.

@@ -4,10 +4,10 @@ import ./airports { Offsets }
 import ./barcode { Airport, Flight, IssueDate, Pass }
 import ./calendar { date_in_year }
 import ./plausible {
-  has_offsets, is_anchor, is_impossible, is_issued_later, is_plausible, is_reading, with_offsets,
+  are_earliest_first, has_offsets, is_anchor, is_impossible, is_issued_later, is_plausible,
+  is_reading, with_offsets,
 }
 import ./readings { Anchor, Leg, Reading }
-import ./wallet_rules { are_earliest_first }
 
 pub type Verdict = current(Reading) | expired(Reading) | uncertain(List<Reading>) | undated(Reason)
 

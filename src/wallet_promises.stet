@@ -9,8 +9,8 @@ import ./rescans { resolve }
 import ./verdict { DaysKept, Verdict }
 import ./wallet { Entry, Line }
 import ./wallet_rules {
-  are_earliest_first, is_due, is_gone, is_next_in, is_offered, is_ruled_out, is_saved_reading,
-  is_soonest, is_verdict_for,
+  is_due, is_gone, is_next_in, is_offered, is_ruled_out, is_saved_reading, is_soonest,
+  is_verdict_for,
 }
 
 pub proof fn time_only_hides_a_pass(

@@ -4,9 +4,8 @@ import time { Date, days_between }
 import ./airports { Offsets }
 import ./barcode { Flight, Identity, Pass }
 import ./next_flight { NextFlight }
-import ./plausible { is_reading, midnight, with_offsets }
+import ./plausible { are_earliest_first, is_reading, midnight, with_offsets }
 import ./readings { Reading }
-import ./real_trips
 import ./verdict { Verdict }
 import ./wallet { Entry, Line }
 
@@ -69,14 +68,6 @@ pub spec fn is_ruled_out(dates: Reading, pass: Pass, offsets: Offsets, saved: [D
   }
 }
 
-pub spec fn are_earliest_first(found: [Reading]) -> Bool {
-  every dates in found { dates.size > 0 } and every later in 0..found.size {
-    every earlier in 0..later {
-      found[earlier][0].day_number() < found[later][0].day_number()
-    }
-  }
-}
-
 pub spec fn are_told_apart_by_first_date(one: Reading, other: Reading) -> Bool {
   one.size > 0
     and other.size > 0
@@ -97,7 +88,7 @@ pub proof fn first_date_settles_the_rest(
   prove every at in 0..one.size {
     if one[0] == other[0] { one[at] == other[at] }
   } by {
-    real_trips.readings_are_a_year_apart(one, other, with_offsets(pass.flights, offsets), at)
+    plausible.readings_are_a_year_apart(one, other, with_offsets(pass.flights, offsets), at)
   }
 }
 
