@@ -6,9 +6,9 @@ import ./calendar { minutes_per_day }
 import ./readings { Reading }
 import ./wallet_rules { is_due, is_gone, is_next_in, is_soonest }
 
-// `at` is the flight's position in the barcode. `later_due` has the dates of the flights that
-// follow it, for as long as they're due.
-pub data NextFlight { at: Size, date: Date, later_due: List<Date> }
+// `at` is the next flight's position in the barcode. The first date is that flight's, and the rest
+// are those of the flights that follow it, for as long as they're due.
+pub data NextFlight { at: Size, dates: List<Date> } where dates.size > 0
 
 // Each reading has its own next flight. This is the earliest, and on a tie the first in the
 // barcode.
@@ -17,7 +17,7 @@ pub fn find(flights: [Flight], found: [Reading], offsets: Offsets, today: Date) 
 
   found
     .filter_map(dates => in_reading(flights, dates, offsets, today))
-    .min_by(next => (next.date.day_number(), next.at))
+    .min_by(next => (next.dates[0].day_number(), next.at))
 }
 
 // A flight is gone once any later one is, so this looks back from the end of the trip.
@@ -30,9 +30,11 @@ pub fn in_reading(flights: [Flight], dates: [Date], offsets: Offsets, today: Dat
 
   var at = dates.size
   while at > 0 and not has_ended(flights[at - 1], dates[at - 1], offsets, today) { at -= 1 }
-  date = try dates.get(at)
-  due = count_due(flights, dates, offsets, today)
-  NextFlight { at, date, later_due: if due > at { dates[at + 1..due] } else { [] } }
+  if at == dates.size { return none }
+
+  // The next flight is named whether or not it's due.
+  end = max(at + 1, count_due(flights, dates, offsets, today))
+  NextFlight { at, dates: dates[at..end] }
 }
 
 // A flight is due only if every earlier one is, so those that are due come first.

@@ -10,13 +10,13 @@ fn choose(origins: [Airport], found: [Str], today: Str, offsets: Offsets) -> Nex
 
 // The next flight's position and date.
 fn next(origins: [Airport], found: [Str], today: Str, offsets: Offsets = world) -> Text {
-  choose(origins, found, today, offsets).map(flight => "{flight.at} {flight.date}") else "none"
+  choose(origins, found, today, offsets).map(flight => "{flight.at} {flight.dates[0]}") else "none"
 }
 
 // The dates of the flights that are named after the next one.
 fn later(origins: [Airport], found: [Str], today: Str, offsets: Offsets = world) -> Text {
   chosen = choose(origins, found, today, offsets) else panic("it has a next flight")
-  chosen.later_due.map(date => "{date}").join(" ")
+  chosen.dates[1..].map(date => "{date}").join(" ")
 }
 
 test "a flight is gone once its date has ended at its origin" {

@@ -61,8 +61,7 @@ fn next_cells(entry: Entry) -> Text {
   claim result == next_flight_cell(entry) + "," + next_date_cell(entry)
 
   next = entry.next else return ","
-  dates = [next.date] + next.later_due
-  "{route(entry.pass.flights[next.at..next.at + dates.size])},{reading_text(dates)}"
+  "{route(entry.pass.flights[next.at..next.at + next.dates.size])},{reading_text(next.dates)}"
 }
 
 fn route(flights: [Flight]) -> Text {

@@ -58,11 +58,11 @@ pub spec fn lines_cell(numbers: [Int]) -> [u8] {
 
 pub spec fn next_flight_cell(entry: Entry) -> [u8] {
   next = entry.next else return ""
-  route_cell(entry.pass.flights.slice(next.at, next.at + 1 + next.later_due.size) else [])
+  route_cell(entry.pass.flights.slice(next.at, next.at + next.dates.size) else [])
 }
 
 pub spec fn next_date_cell(entry: Entry) -> [u8] {
-  if entry.next is some(next) { spelled([next.date] + next.later_due) } else { "" }
+  if entry.next is some(next) { spelled(next.dates) } else { "" }
 }
 
 spec fn visible_cell(judged: Verdict) -> [u8] {

@@ -89,7 +89,7 @@ fn entry_for(group: [Line], offsets: Offsets, today: Date, keep: DaysKept) -> En
 // Passes with a next flight come first, then other visible ones, and then hidden ones, latest
 // first.
 fn rank(entry: Entry) -> (Int, Int) {
-  if entry.next is some(next) { return (1, next.date.day_number()) }
+  if entry.next is some(next) { return (1, next.dates[0].day_number()) }
   match entry.judged {
     :current(_) | :uncertain(_) | :undated(_) => (2, 0)
     :expired(dates) => (3, -dates[dates.size - 1].day_number())

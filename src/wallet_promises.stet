@@ -129,8 +129,9 @@ pub proof fn the_next_flight_is_at_the_top(
   spec entries = wallet.list(lines, offsets, today, keep)
   claim every at, entry in entries {
     if entry.next is some(next) {
-      entry.judged.is_visible()
-        and every above in entries[..at] { above.next is some(sooner) and sooner.date <= next.date }
+      entry.judged.is_visible() and every above in entries[..at] {
+        above.next is some(sooner) and sooner.dates[0] <= next.dates[0]
+      }
     }
   }
 }
@@ -153,8 +154,7 @@ pub proof fn each_flight_is_named_on_the_day_it_leaves(
 
   require 0 <= at < departures.size and 0 <= departures[at].time - today.day_number() * 1440 < 1440
 
-  claim entry.next is some(next)
-    and ([next.date] + next.later_due).get(at - next.at) == departures[at].date
+  claim entry.next is some(next) and next.dates.get(at - next.at) == departures[at].date
 
   spec flights = entry.pass.flights
   prove is_soonest(entry.next, flights, entry.judged.readings(), offsets, today)

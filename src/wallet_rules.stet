@@ -141,13 +141,12 @@ pub spec fn is_next_in(
   offsets: Offsets,
   today: Date,
 ) -> Bool {
-  last = next.at + next.later_due.size
+  end = next.at + next.dates.size
   is_next(next.at, dates, flights, offsets, today)
-    and last < dates.size
-    and next.date == dates[next.at]
-    and next.later_due == dates[next.at + 1..last + 1]
+    and end <= dates.size
+    and next.dates == dates[next.at..end]
     and every later in next.at + 1..dates.size {
-      is_due(later, dates, flights, offsets, today) == (later <= last)
+      is_due(later, dates, flights, offsets, today) == (later < end)
     }
 }
 
@@ -168,7 +167,8 @@ pub spec fn is_soonest(
     and every dates in found {
       every at, date in dates {
         if is_next(at, dates, flights, offsets, today) {
-          chosen.date.day_number() < date.day_number() or chosen.date == date and chosen.at <= at
+          chosen.dates[0].day_number() < date.day_number()
+            or chosen.dates[0] == date and chosen.at <= at
         }
       }
     }
@@ -182,7 +182,7 @@ pub spec fn may_precede(above: Entry, below: Entry) -> Bool {
 
 spec fn outranks(one: Entry, other: Entry) -> Bool {
   if one.next is some(next) {
-    return other.next is none or other.next is some(rival) and next.date < rival.date
+    return other.next is none or other.next is some(rival) and next.dates[0] < rival.dates[0]
   }
 
   :expired(other_dates) = other.judged else return false
