@@ -21,7 +21,7 @@ pub fn find(flights: [Flight], found: [Reading], offsets: Offsets, today: Date) 
 }
 
 // A flight is gone once any later one is, so this looks back from the end of the trip.
-pub fn in_reading(flights: [Flight], dates: [Date], offsets: Offsets, today: Date) -> NextFlight? {
+fn in_reading(flights: [Flight], dates: [Date], offsets: Offsets, today: Date) -> NextFlight? {
   require dates.size == flights.size
   claim if result is some(next) { is_next_in(next, dates, flights, offsets, today) }
   claim if result is none {

@@ -1,33 +1,56 @@
-// Dates a pass from all the dates on which it was saved.
+// Dates a pass from all the dates on which it was saved, and says where it stands today.
 import time { Date }
 import ./airports { Offsets }
 import ./barcode { Pass }
-import ./next_flight
+import ./next_flight { NextFlight }
 import ./plausible { are_earliest_first, is_reading }
 import ./readings { Reading }
 import ./verdict { DaysKept, Verdict }
 import ./wallet_rules {
-  are_told_apart_by_first_date, is_offered, is_ruled_out, is_saved_reading, is_shared,
+  are_told_apart_by_first_date, is_offered, is_ruled_out, is_saved_reading, is_shared, is_soonest,
   is_verdict_for,
 }
 
-// Today and keep only decide whether a pass with one reading has expired.
+pub data Standing { judged: Verdict, next: NextFlight? }
+
+// The saved dates settle the readings. Today and keep only decide the next flight, and whether a
+// pass with one reading has expired.
 pub fn resolve(
   pass: Pass,
   offsets: Offsets,
   saved_dates: [Date],
   today: Date,
   keep: DaysKept,
-) -> Verdict {
+) -> Standing {
   require saved_dates.size > 0
   claim never panics
-  claim is_verdict_for(result, pass, offsets, saved_dates, today, keep)
+  claim is_verdict_for(result.judged, pass, offsets, saved_dates, today, keep)
+  claim is_soonest(result.next, pass.flights, result.judged.readings(), offsets, today)
+  claim if result.next is not none { result.judged is not :expired(_) }
+
+  found = saved_readings(pass, offsets, saved_dates)
+  if found.is_empty() {
+    latest = saved_dates.max() else panic("there's a saved date")
+    return Standing { judged: verdict.resolve(pass, offsets, latest), next: none }
+  }
+
+  next = next_flight.find(pass.flights, found, offsets, today)
+  judged = verdict.of_readings(found, today, keep, has_next_flight: next is not none)
+  Standing { judged, next }
+}
+
+fn saved_readings(pass: Pass, offsets: Offsets, saved_dates: [Date]) -> List<Reading> {
+  claim are_earliest_first(result)
+  claim every dates: Reading {
+    result.has(dates) == is_saved_reading(dates, pass, offsets, saved_dates)
+  }
+
+  claim if result.is_empty() {
+    every dates: Reading { not is_offered(dates, pass, offsets, saved_dates) }
+  }
 
   offers = offers_for(pass, offsets, saved_dates)
-  if offers.is_empty() {
-    latest = saved_dates.max() else panic("there's a saved date")
-    return verdict.resolve(pass, offsets, latest)
-  }
+  if offers.is_empty() { return [] }
 
   spec pooled = offers.flat_map(offer => offer)
   prove every one in pooled {
@@ -36,28 +59,12 @@ pub fn resolve(
     wallet_rules.first_date_settles_the_rest(one, other, pass, offsets, saved_dates)
   }
 
-  found = combine(offers)
-
   // What the offers share is what no saved date rules out.
   prove every dates: Reading {
     is_shared(dates, pass, offsets, saved_dates) == every offer in offers { offer.has(dates) }
   }
 
-  // So these are the pass's readings, and there's at least one.
-  prove every dates: Reading {
-    found.has(dates) == is_saved_reading(dates, pass, offsets, saved_dates)
-  }
-
-  prove found.size > 0
-  judged = verdict.of_readings(found, today, keep)
-
-  // Today is in UTC, so yesterday's flight may be yet to leave an airport that's behind it.
-  if judged is :expired(dates)
-      and next_flight.in_reading(pass.flights, dates, offsets, today) is not none {
-    return :current(dates)
-  }
-
-  judged
+  combine(offers)
 }
 
 // The readings that each saved date gives, leaving aside those that give none.

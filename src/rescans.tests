@@ -3,8 +3,8 @@ import ./helpers { barcode_of, on, world }
 // The order of the saved dates mustn't matter, so this tries them both ways round.
 fn judge(day: Int, saved: [Str], today: Str, issued: Str? = none) -> Verdict {
   pass = barcode.parse(barcode_of([("LHRJFK", day)], issued))
-  judged = resolve(pass, world, saved.map(on), on(today), 2)
-  expect resolve(pass, world, saved.reversed().map(on), on(today), 2) == judged
+  judged = resolve(pass, world, saved.map(on), on(today), 2).judged
+  expect resolve(pass, world, saved.reversed().map(on), on(today), 2).judged == judged
   judged
 }
 
@@ -51,7 +51,7 @@ test "a pass with no reading has the reason of its latest saved date, whatever t
 test "a long trip that's saved over 270 days early stays hidden after another scan" {
   // README.md has this as a limit.
   pass = barcode.parse(barcode_of([("LHRJFK", 272), ("LHRDEL", 107)]))
-  expect resolve(pass, world, [on("2026-01-01"), on("2026-09-28")], on("2026-09-29"), 2)
+  expect resolve(pass, world, [on("2026-01-01"), on("2026-09-28")], on("2026-09-29"), 2).judged
     == :expired([on("2025-09-29"), on("2026-04-17")])
   expect verdict.resolve(pass, world, on("2026-09-28")).is_visible()
 }
@@ -63,7 +63,7 @@ fn last_shown(flights: [(Str, Int)], keep: DaysKept) -> Date {
   var today = saved
   loop {
     tomorrow = today.plus_days(1) else panic("the pass is hidden at last")
-    if resolve(pass, world, [saved], tomorrow, keep) is :expired(_) { return today }
+    if resolve(pass, world, [saved], tomorrow, keep).judged is :expired(_) { return today }
     today = tomorrow
   }
 }

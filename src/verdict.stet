@@ -121,14 +121,24 @@ fn weigh(legs: [Leg], anchor: Anchor, scanned: Date) -> Verdict {
   claim every dates: Reading { result.offers(dates) == is_plausible(dates, legs, anchor) }
   claim if result is :uncertain(found) { are_earliest_first(found) }
 
-  of_readings(readings.find(legs, anchor), scanned, usual_days_kept)
+  // Two days after its date, a flight is gone in every time zone, so there's no next one to look
+  // for.
+  of_readings(readings.find(legs, anchor), scanned, usual_days_kept, has_next_flight: false)
 }
 
-// The verdict on a pass that has just these readings.
-pub fn of_readings(take found: List<Reading>, today: Date, keep: DaysKept) -> Verdict {
+// The verdict on a pass that has just these readings. This is the whole rule for hiding a pass: it
+// has one reading, no next flight, and a last flight that's more than `keep` days ago. A wallet's
+// today is in UTC, so yesterday's flight may be yet to leave an airport that's behind it.
+pub fn of_readings(
+  take found: List<Reading>,
+  today: Date,
+  keep: DaysKept,
+  has_next_flight: Bool,
+) -> Verdict {
   match found {
     [] => :undated(:no_plausible_dates)
-    [dates] if days_between(dates[dates.size - 1], today) > keep => :expired(dates)
+    [dates] if not has_next_flight and days_between(dates[dates.size - 1], today) > keep =>
+      :expired(dates)
     [dates] => :current(dates)
     else => :uncertain(found)
   }

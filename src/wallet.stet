@@ -3,7 +3,7 @@ import time { Date }
 import ./airports { Offsets }
 import ./barcode { Pass, Scan }
 import ./next_flight { NextFlight }
-import ./rescans
+import ./rescans { Standing }
 import ./verdict { DaysKept, Verdict }
 import ./wallet_rules { are_in_file_order, is_entry_for, lines_of, may_precede }
 
@@ -81,8 +81,8 @@ fn entry_for(group: [Line], offsets: Offsets, today: Date, keep: DaysKept) -> En
   claim is_entry_for(result, group, offsets, today, keep)
 
   pass = group[0].scan.pass
-  judged = rescans.resolve(pass, offsets, group.map(line => line.scan.saved), today, keep)
-  next = next_flight.find(pass.flights, judged.readings(), offsets, today)
+  Standing { judged, next } =
+    rescans.resolve(pass, offsets, group.map(line => line.scan.saved), today, keep)
   Entry { line_numbers: group.map(line => line.number), pass, judged, next }
 }
 

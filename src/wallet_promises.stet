@@ -23,8 +23,8 @@ pub proof fn time_only_hides_a_pass(
 ) {
   require saved.size > 0, today <= later
 
-  spec before = resolve(pass, offsets, saved, today, keep)
-  spec after = resolve(pass, offsets, saved, later, keep)
+  spec before = resolve(pass, offsets, saved, today, keep).judged
+  spec after = resolve(pass, offsets, saved, later, keep).judged
   claim after == before or before is :current(dates) and after == :expired(dates)
 
   same_readings(before, after, pass, offsets, saved, saved, today, later, keep, keep)
@@ -41,8 +41,8 @@ pub proof fn keeping_longer_only_shows_a_pass(
 ) {
   require saved.size > 0, fewer <= more
 
-  spec shorter = resolve(pass, offsets, saved, today, fewer)
-  spec longer = resolve(pass, offsets, saved, today, more)
+  spec shorter = resolve(pass, offsets, saved, today, fewer).judged
+  spec longer = resolve(pass, offsets, saved, today, more).judged
   claim longer == shorter or shorter is :expired(dates) and longer == :current(dates)
 
   same_readings(shorter, longer, pass, offsets, saved, saved, today, today, fewer, more)
@@ -58,7 +58,7 @@ pub proof fn a_used_pass_is_hidden_on_time(
 ) {
   require saved.size > 0
 
-  spec judged = resolve(pass, offsets, saved, today, keep)
+  spec judged = resolve(pass, offsets, saved, today, keep).judged
   claim if judged is :expired(dates) { days_between(dates[dates.size - 1], today) > keep }
   claim if judged is :current(dates) {
     days_between(dates[dates.size - 1], today) <= keep
@@ -82,11 +82,12 @@ pub proof fn only_the_set_of_saved_dates_matters(
   require saved.size > 0
   require every date in saved { shuffled.has(date) }, every date in shuffled { saved.has(date) }
 
-  claim resolve(pass, offsets, shuffled, today, keep) == resolve(pass, offsets, saved, today, keep)
+  claim resolve(pass, offsets, shuffled, today, keep).judged
+    == resolve(pass, offsets, saved, today, keep).judged
 
   same_readings(
-    resolve(pass, offsets, saved, today, keep),
-    resolve(pass, offsets, shuffled, today, keep),
+    resolve(pass, offsets, saved, today, keep).judged,
+    resolve(pass, offsets, shuffled, today, keep).judged,
     pass,
     offsets,
     saved,
@@ -113,8 +114,8 @@ pub proof fn a_flight_to_come_is_never_hidden(
   require any at in 0..dates.size { not is_gone(at, dates, pass.flights, offsets, today) }
     or keep >= 2 and any date in dates { date.day_number() >= today.day_number() }
 
-  claim resolve(pass, offsets, saved, today, keep).offers(dates)
-  claim resolve(pass, offsets, saved, today, keep).is_visible()
+  claim resolve(pass, offsets, saved, today, keep).judged.offers(dates)
+  claim resolve(pass, offsets, saved, today, keep).judged.is_visible()
 
   prove is_reading(dates, pass, offsets, saved[0])
   prove is_saved_reading(dates, pass, offsets, saved)
