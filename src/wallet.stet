@@ -32,24 +32,6 @@ pub fn list(lines: [Line], offsets: Offsets, today: Date, keep: DaysKept) -> Lis
     every above in 0..below { may_precede(result[above], result[below]) }
   }
 
-  var entries = gather(lines, offsets, today, keep)
-  entries.sort_by(entry => (rank(entry), entry.line_numbers[0]))
-  entries
-}
-
-fn gather(lines: [Line], offsets: Offsets, today: Date, keep: DaysKept) -> List<Entry> {
-  claim every entry in result {
-    any line in lines {
-      is_entry_for(entry, lines_of(line.scan.identity, lines), offsets, today, keep)
-    }
-  }
-
-  claim every line in lines {
-    if are_in_file_order(lines) {
-      result.count(entry => entry.line_numbers.has(line.number)) == 1
-    }
-  }
-
   var entries = List<Entry>()
   groups = lines.group_by(line => line.scan.identity)
   for identity, group in groups {
@@ -73,6 +55,7 @@ fn gather(lines: [Line], offsets: Offsets, today: Date, keep: DaysKept) -> List<
     entries.push(entry_for(group, offsets, today, keep))
   }
 
+  entries.sort_by(entry => (rank(entry), entry.line_numbers[0]))
   entries
 }
 
