@@ -1,7 +1,6 @@
 // Reads the text of a boarding pass barcode, in IATA's format M (Resolution 792). Only what bears
 // on dates can be read from outside, so a passenger's name or booking code can't reach the output.
 import cursor { Cursor }
-import time { Date }
 import ./calendar { DayOfYear }
 import ./barcode_rules {
   are_flights_after, characters_end, counts_as_second, flight_count, flight_start, has_flights,
@@ -23,12 +22,6 @@ pub data IssueDate { year_digit: Digit, day: DayOfYear }
 // The flights are in travel order.
 pub data Pass { flights: List<Flight>, issued: IssueDate? } where flights.size > 0
 
-// Tells one pass from another. It holds the passenger's name, so other modules can only compare it.
-pub type Identity { text: List<u8> }
-
-// A barcode in a wallet, and the date on which it was saved.
-pub data Scan { saved: Date, identity: Identity, pass: Pass }
-
 pub table Problem | message: LogLine {
   not_a_pass      | "a barcode begins with M and a count of flights from 1 to 9"
   cut_short       | "the barcode is cut short"
@@ -37,7 +30,6 @@ pub table Problem | message: LogLine {
   bad_size        | "a section's size isn't two hex digits"
   trailing_text   | "what follows the last flight isn't a signature"
   second_barcode  | "the line holds more than one barcode"
-  no_saved_date   | "the line doesn't begin with a saved date"
 }
 
 // The passenger's name follows M and the count of flights.
@@ -74,13 +66,6 @@ pub fn parse(line: [u8]) -> Pass {
   // A signature begins with ^, or with > in early versions. Anything else could be a lost flight.
   if rest.trim() is not [] | ['^', ..] | ['>', ..] { fail Problem.trailing_text }
   pass
-}
-
-// Reads a wallet's line, which is a date, a comma and a barcode.
-pub fn parse_scan(line: [u8]) -> Scan {
-  (date_field, some(text)) = line.cut(',') else fail Problem.no_saved_date
-  saved = Date.parse(date_field) else fail Problem.no_saved_date
-  Scan { saved, identity: Identity { text: text.trim_end_chars(" ") }, pass: parse(text) }
 }
 
 fn is_second_barcode(line: [u8], at: Size, last_flight_start: Size) -> Bool {

@@ -1,7 +1,7 @@
-import ./helpers { barcode_for, barcode_of, issue_field, issue_section, on, with_sections }
+import ./helpers { barcode_for, barcode_of, issue_field, issue_section, with_sections }
 
 // This has every part: two flights, an issue date, a bag tag, airline data and a signature.
-const full = "M2DESMARAIS/LUC       EABC123 YULFRAAC 0834 226F001A0025 14D"
+pub const full = "M2DESMARAIS/LUC       EABC123 YULFRAAC 0834 226F001A0025 14D"
   + ">6181WW6225BAC 00141234560032A0141234567890 1AC AC 1234567890123    20KYLX58Z"
   + "DEF456 FRAGVALH 3664 227C012C0002 12E2A0140987654321 1AC AC 1234567890123    2PCNWQ"
   + "^108GIWVC5EH"
@@ -404,29 +404,4 @@ test "a changed byte is read or refused, with no panic" (position: u8, byte: u8)
   var damaged = copy full.bytes
   damaged[Int(position) % damaged.size] = byte
   _ = parse(damaged) catch _ {}
-}
-
-test "a wallet's line has a saved date and a barcode, which may hold a comma" {
-  scan = parse_scan("2028-02-29,{full.replace("DESMARAIS", each("DESMARAIS", "SMITH, JR"))}")
-  expect scan.saved == on("2028-02-29") and scan.pass == parse(full)
-}
-
-test "a wallet's line needs a real date and a comma before anything else" {
-  start = each("", ",", "2026-02-30,", "2026-12-19 ", " 2026-12-19,", "2026-12-19 ,", "2026-1-9,")
-  expect parse_scan("{start}{each(full, "M1DOE")}") fails :no_saved_date
-  expect parse_scan("2026-12-19") fails :no_saved_date
-}
-
-test "a saved barcode is damaged just as it would be alone" {
-  expect parse_scan("2026-12-19,") fails :cut_short
-  expect parse_scan("2026-12-19, {full}") fails :not_a_pass
-  expect parse_scan("2026-12-19,{full[..30]}   ") fails :bad_airport
-  expect parse_scan("2026-12-19,{full}\r2026-12-19,{full}") fails :second_barcode
-}
-
-test "only the saved date and trailing spaces are left out of a pass's identity" {
-  identity = parse_scan("2026-12-19,{full}").identity
-  expect parse_scan("2027-01-02,{full}{each("", " ", "   ")}").identity == identity
-  other = each(full + "\t", full + "X", full.replace("LUC", "LUZ"), full.replace("001A", "001B"))
-  expect parse_scan("2026-12-19,{other}").identity != identity
 }

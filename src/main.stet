@@ -5,6 +5,7 @@ import time { Date }
 import ./airports { Offsets }
 import ./barcode { Pass }
 import ./report
+import ./saved_line
 import ./sweep
 import ./verdict { DaysKept, usual_days_kept }
 import ./wallet
@@ -54,13 +55,22 @@ fn read_offsets(file: cli.File) -> Offsets {
 
 // Handles each line that isn't blank, and returns the exit code. A damaged line doesn't stop the
 // rest.
-fn read_lines(edit input: io.Reader, handle: fn(Int, [u8]) fails barcode.Problem | io.Error) -> u8 {
+fn read_lines(
+  edit input: io.Reader,
+  handle: fn(Int, [u8]) fails barcode.Problem | saved_line.Problem | io.Error,
+) -> u8 {
   var line_number = 0, exit_code: u8 = 0
   while input.read_line() is some(line) {
     line_number += 1
     if line.trim().is_empty() { continue }
-    handle(line_number, line) catch barcode.Problem(problem) {
-      exit_code = io.report(bad_barcode_code, "passdate: line {line_number}: {problem.message}")
+    handle(line_number, line) catch e {
+      message = match e {
+        barcode.Problem(problem) => problem.message
+        saved_line.Problem(problem) => problem.message
+        io.Error(failure) => fail failure
+      }
+
+      exit_code = io.report(bad_barcode_code, "passdate: line {line_number}: {message}")
     }
   }
 
@@ -100,7 +110,7 @@ fn run_wallet(saved: cli.FileOrDash, options: Wallet) -> u8 {
   today = options.today else time.date(Clock.now())
   var input = io.reader_or_stdin(saved.path()), lines = List<wallet.Line>()
   exit_code = read_lines(edit input, (number, line) => {
-    lines.push(wallet.Line { number, scan: barcode.parse_scan(line) })
+    lines.push(wallet.Line { number, scan: saved_line.parse(line) })
   })
 
   io.with_stdout(print => {

@@ -1,9 +1,10 @@
 // Gathers a wallet's lines into passes, and lists those that are needed soonest first.
 import time { Date }
 import ./airports { Offsets }
-import ./barcode { Pass, Scan }
+import ./barcode { Pass }
 import ./next_flight { NextFlight }
 import ./rescans { Standing }
+import ./saved_line { Scan }
 import ./verdict { DaysKept, Verdict }
 import ./wallet_rules { are_in_file_order, is_entry_for, lines_of, may_precede }
 

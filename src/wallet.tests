@@ -4,7 +4,7 @@ import ./helpers { barcode_of, on, world }
 fn order(barcodes: [Text]) -> Text {
   lines = List.filled_by(barcodes.size, at => Line {
     number: at + 1,
-    scan: barcode.parse_scan("2026-12-20,{barcodes[at]}"),
+    scan: saved_line.parse("2026-12-20,{barcodes[at]}"),
   })
 
   list(lines, world, on("2026-12-20"), 2).map(entry => "{entry.line_numbers}").join(" ")

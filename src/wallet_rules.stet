@@ -2,10 +2,11 @@
 // definitions, which share none of their code or constants.
 import time { Date, days_between }
 import ./airports { Offsets }
-import ./barcode { Flight, Identity, Pass }
+import ./barcode { Flight, Pass }
 import ./next_flight { NextFlight }
 import ./plausible { are_earliest_first, is_reading, midnight, with_offsets }
 import ./readings { Reading }
+import ./saved_line { Identity }
 import ./verdict { Verdict }
 import ./wallet { Entry, Line }
 
