@@ -3,8 +3,8 @@
 import cursor { Cursor }
 import ./calendar { DayOfYear }
 import ./barcode_rules {
-  are_flights_after, characters_end, counts_as_second, flight_count, flight_start, has_flights,
-  has_flights_after, has_route_and_day, is_flight, name_end, spells,
+  are_first_flights, are_flights_after, characters_end, counts_as_second, flight_count,
+  flight_start, has_flights, has_flights_after, has_route_and_day, is_flight, name_end, spells,
 }
 
 pub type Airport = Text
@@ -123,12 +123,13 @@ fn utf8_name_size(text: [u8]) -> Size? {
 }
 
 fn read_fields(text: [u8], name_size: Size) -> Layout {
-  claim succeeds == has_flights_after(text, 2 + name_size)
+  spec after_name = 2 + name_size
+  claim succeeds == has_flights_after(text, after_name)
   claim never (fails :second_barcode)
   claim if succeeds {
-    result.name == text[2..2 + name_size]
-      and are_flights_after(result.pass.flights, text, 2 + name_size)
-      and result.last_flight_start == flight_start(text, 2 + name_size, flight_count(text) - 1)
+    result.name == text[2..after_name]
+      and are_flights_after(result.pass.flights, text, after_name)
+      and result.last_flight_start == flight_start(text, after_name, flight_count(text) - 1)
   }
 
   var fields = cursor.new(text)
@@ -138,36 +139,23 @@ fn read_fields(text: [u8], name_size: Size) -> Layout {
   name = next(edit fields, name_size)
   _ = next(edit fields, 1)  // kind of ticket
 
-  var last_flight_start = fields.position()
-  prove if has_flights_after(text, 2 + name_size) { is_flight(text, last_flight_start) }
-  prove if has_flights_after(text, 2 + name_size) and count > 1 {
-    is_flight(text, flight_start(text, 2 + name_size, 1))
-  }
-
-  var flights: List<Flight> = [next_flight(edit fields)]
-  issued = parse_issue_date(next_section(edit fields, is_last: count == 1))
-  for index in 1..count {
-    invariant last_flight_start == flight_start(text, 2 + name_size, index - 1)
+  var flights = List<Flight>(), issued: IssueDate? = none, last_flight_start: Size = 0
+  for index in 0..count {
     invariant fields.position() <= text.size and fields.rest == text[fields.position()..]
-    invariant if index < count {
-      fields.position() == flight_start(text, 2 + name_size, index)
+    invariant if index < count { fields.position() == flight_start(text, after_name, index) }
+    invariant if index > 0 {
+      last_flight_start == flight_start(text, after_name, index - 1)
     }
 
-    invariant flights.size == index and every done, flight in flights {
-      start = flight_start(text, 2 + name_size, done)
-      0 <= start <= text.size and spells(text[start..], flight)
-    }
+    invariant flights.size == index and are_first_flights(flights, text, after_name)
+    invariant every done in 0..index { is_flight(text, flight_start(text, after_name, done)) }
 
-    invariant every done in 0..index { is_flight(text, flight_start(text, 2 + name_size, done)) }
+    proof barcode_rules.flight_and_next_are_readable(text, after_name, index)
 
     last_flight_start = fields.position()
-    prove if has_flights_after(text, 2 + name_size) { is_flight(text, last_flight_start) }
-    prove if has_flights_after(text, 2 + name_size) and count > index + 1 {
-      is_flight(text, flight_start(text, 2 + name_size, index + 1))
-    }
-
     flights.push(next_flight(edit fields))
-    _ = next_section(edit fields, is_last: index == count - 1)
+    section = next_section(edit fields, is_last: index == count - 1)
+    if index == 0 { issued = parse_issue_date(section) }
   }
 
   Layout { pass: Pass { flights, issued }, name, last_flight_start, rest: fields.rest }

@@ -50,9 +50,13 @@ pub spec fn name_end(text: [u8]) -> Int {
 
 pub spec fn has_flights(text: [u8]) -> Bool { has_flights_after(text, name_end(text)) }
 
-// These are the flights that the barcode spells, if its name ends there.
+// These are all the barcode's flights, if its name ends there.
 pub spec fn are_flights_after(flights: [Flight], text: [u8], after_name: Int) -> Bool {
-  flights.size == flight_count(text) and every index, flight in flights {
+  flights.size == flight_count(text) and are_first_flights(flights, text, after_name)
+}
+
+pub spec fn are_first_flights(flights: [Flight], text: [u8], after_name: Int) -> Bool {
+  every index, flight in flights {
     start = flight_start(text, after_name, index)
     0 <= start <= text.size and spells(text[start..], flight)
   }
@@ -85,4 +89,15 @@ pub proof fn ascii_characters_are_bytes(text: [u8], count: Int) {
   }
 
   if count > 0 { ascii_characters_are_bytes(text, count - 1) }
+}
+
+// So a reader may give up at a bad flight, or at a section that leaves no room for the next one.
+pub proof fn flight_and_next_are_readable(text: [u8], after_name: Int, index: Int) {
+  require 0 <= index < flight_count(text)
+  claim if has_flights_after(text, after_name) {
+    is_flight(text, flight_start(text, after_name, index))
+      and if index + 1 < flight_count(text) {
+        is_flight(text, flight_start(text, after_name, index + 1))
+      }
+  }
 }
