@@ -68,19 +68,31 @@ pub fn parse(line: [u8]) -> Pass {
   pass
 }
 
+// A pass's own text can read as a barcode. A frequent flyer number such as M1234 looks like a
+// header, and the pass's later flights then complete it. So a readable barcode counts as a second
+// one only if something shows that it isn't part of the first.
 fn is_second_barcode(line: [u8], at: Size, last_flight_start: Size) -> Bool {
   require at <= line.size
   proved require last_flight_start == flight_start(line, name_end(line), flight_count(line) - 1)
   claim result == counts_as_second(line, at)
 
   second = read_layout(line[at..]) catch _ { return false }
+  has_no_flight_to_borrow = at >= last_flight_start
+  has_a_passengers_name = second.name.has('/')
+  has_no_flight_to_borrow or has_a_passengers_name or holds_whole_barcode(line[..at])
+}
 
-  // Before the last flight, a field such as the frequent flyer number M1234 can turn the pass's own
-  // later flights into a barcode. Only the slash in a passenger's name tells a real one from that.
-  if at >= last_flight_start or second.name.has('/') { return true }
-
-  // Counting the first name in characters may have moved the last flight past a whole barcode.
-  _ = read_layout(line[..at]) catch _ { return false }
+// What follows a whole barcode is usually past the line's last flight too, but joining it on can
+// change how the first is read. This one's name is padded by bytes, and its first section's size is
+// 03:
+//
+//   M2MÜLLER/JANE        EABC123 LHRJFKXYZ0123 0101012A0034 103E  ABC123 JFKLHRXY 0123 020Y…
+//
+// Counted in characters, each field is a byte further on, and that size is 3E. On a line of its
+// own, that leads nowhere, so bytes are used. With a barcode joined on, it leads to that barcode's
+// flight, which is taken for the last. Only reading the earlier text alone shows where it ends.
+fn holds_whole_barcode(text: [u8]) -> Bool {
+  _ = read_layout(text) catch _ { return false }
   true
 }
 
@@ -94,6 +106,8 @@ fn read_layout(text: [u8]) -> Layout {
       and result.last_flight_start == flight_start(text, name_end(text), flight_count(text) - 1)
   }
 
+  // In ASCII, characters are bytes, so both counts give the same reading. Testing for that is only
+  // for speed: this runs at every M on a line, and would otherwise decode and read twice.
   proof barcode_rules.ascii_characters_are_bytes(text, 20)
   is_ascii = text.first_items(name_start + name_length).is_ascii()
   if not is_ascii and utf8_name_size(text) is some(size) {
