@@ -3,7 +3,7 @@
 import ./barcode { parse }
 import ./barcode_rules {
   are_flights_after, characters_end, flight_count, flight_start, has_flights, has_flights_after,
-  is_flight, name_end, spells,
+  is_flight, name_end, begins_with_flight,
 }
 
 // The two barcodes differ only in their names, and the first has 20 ASCII characters.

@@ -4,7 +4,8 @@ import cursor { Cursor }
 import ./calendar { DayOfYear }
 import ./barcode_rules {
   are_first_flights, are_flights_after, characters_end, counts_as_second, flight_count,
-  flight_start, has_flights, has_flights_after, has_route_and_day, is_flight, name_end, spells,
+  flight_start, has_flights, has_flights_after, has_route_and_day, is_flight, name_end,
+  begins_with_flight,
 }
 
 pub type Airport = Text
@@ -191,7 +192,7 @@ fn next_section(edit fields: Cursor, is_last: Bool) -> Section {
 
 fn next_flight(edit fields: Cursor) -> Flight {
   claim succeeds == has_route_and_day(old fields.rest)
-  claim if succeeds { spells(old fields.rest, result) }
+  claim if succeeds { begins_with_flight(old fields.rest, result) }
 
   _ = next(edit fields, 7)  // booking code
   origin = parse_airport(next(edit fields, 3)) else fail Problem.bad_airport

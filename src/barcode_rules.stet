@@ -58,11 +58,11 @@ pub spec fn are_flights_after(flights: [Flight], text: [u8], after_name: Int) ->
 pub spec fn are_first_flights(flights: [Flight], text: [u8], after_name: Int) -> Bool {
   every index, flight in flights {
     start = flight_start(text, after_name, index)
-    0 <= start <= text.size and spells(text[start..], flight)
+    0 <= start <= text.size and begins_with_flight(text[start..], flight)
   }
 }
 
-pub spec fn spells(text: [u8], flight: Flight) -> Bool {
+pub spec fn begins_with_flight(text: [u8], flight: Flight) -> Bool {
   text.size >= 24
     and flight.origin.bytes == text[7..10]
     and flight.destination.bytes == text[10..13]

@@ -3,7 +3,7 @@ import ./barcode { Flight, Pass }
 import ./readings { Reading }
 import ./rows {
   dates_cell, has_cells, lines_cell, next_date_cell, next_flight_cell, reason_cell, resolve_cells,
-  route_cell, spelled, status_cell, sweep_cells, wallet_cells,
+  route_cell, spaced_dates, status_cell, sweep_cells, wallet_cells,
 }
 import ./sweep { Span }
 import ./verdict { Reason, Verdict }
@@ -87,7 +87,7 @@ fn verdict_cells(judged: Verdict) -> Text {
 }
 
 fn reading_text(dates: Reading) -> Text {
-  claim result == spelled(dates)
+  claim result == spaced_dates(dates)
 
   dates.map(date => "{date}").join(" ")
 }

@@ -62,7 +62,7 @@ pub spec fn next_flight_cell(entry: Entry) -> [u8] {
 }
 
 pub spec fn next_date_cell(entry: Entry) -> [u8] {
-  if entry.next is some(next) { spelled(next.dates) } else { "" }
+  if entry.next is some(next) { spaced_dates(next.dates) } else { "" }
 }
 
 spec fn visible_cell(judged: Verdict) -> [u8] {
@@ -84,13 +84,13 @@ pub spec fn status_cell(judged: Verdict) -> [u8] {
 
 pub spec fn dates_cell(judged: Verdict) -> [u8] {
   match judged {
-    :current(dates) | :expired(dates) => spelled(dates)
-    :uncertain(found) => found.map(dates => spelled(dates)).join(" or ")
+    :current(dates) | :expired(dates) => spaced_dates(dates)
+    :uncertain(found) => found.map(dates => spaced_dates(dates)).join(" or ")
     :undated(_) => ""
   }
 }
 
-pub spec fn spelled(dates: [Date]) -> [u8] { dates.map(date => date_text(date)).join(" ") }
+pub spec fn spaced_dates(dates: [Date]) -> [u8] { dates.map(date => date_text(date)).join(" ") }
 
 pub spec fn reason_cell(judged: Verdict) -> [u8] {
   match judged {
@@ -157,7 +157,7 @@ proof fn route_is_plain(flights: [Flight]) {
   joined_is_plain(flights.map(flight => flight.origin + "-" + flight.destination), " ")
 }
 
-proof fn reading_is_plain(dates: [Date]) { claim is_plain(spelled(dates)) }
+proof fn reading_is_plain(dates: [Date]) { claim is_plain(spaced_dates(dates)) }
 
 proof fn verdict_is_plain(judged: Verdict) {
   claim is_plain(status_cell(judged))
@@ -168,7 +168,7 @@ proof fn verdict_is_plain(judged: Verdict) {
     :current(dates) | :expired(dates) => reading_is_plain(dates)
     :uncertain(found) => {
       // Each reading is plain, and so is the word between them.
-      prove every dates in found { is_plain(spelled(dates)) } by { reading_is_plain(dates) }
+      prove every dates in found { is_plain(spaced_dates(dates)) } by { reading_is_plain(dates) }
     }
     :undated(_) => {}
   }

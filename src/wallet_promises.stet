@@ -100,7 +100,7 @@ pub proof fn only_the_set_of_saved_dates_matters(
 }
 
 // If each scan offers my true dates, then scanning again can never cost me my pass.
-pub proof fn a_flight_to_come_is_never_hidden(
+pub proof fn scanning_again_never_hides_a_flight_to_come(
   pass: Pass,
   offsets: Offsets,
   saved: [Date],
