@@ -87,11 +87,13 @@ fn following(previous: Date, day: DayOfYear) -> Date? {
     if can_follow(date, previous, day) { result == date }
   }
 
+  // Only these three years can hold a date that fits.
   prove every other: Date {
     if can_follow(other, previous, day) { -1 <= other.year - previous.year <= 1 }
   }
 
   for year in previous.year - 1..previous.year + 2 {
+    // The years that were tried had none.
     invariant every other: Date {
       if can_follow(other, previous, day) { other.year >= year }
     }

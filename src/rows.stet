@@ -129,7 +129,6 @@ pub proof fn wallet_cells_read_back(entry: Entry) {
   spec cells = wallet_cells(entry)
   claim has_cells(cells.join(",") + "\n", cells)
 
-  joined_is_plain(entry.line_numbers.map(number => signed_decimal(number)), " ")
   route_is_plain(entry.pass.flights)
   verdict_is_plain(entry.judged)
   plain_cells_read_back(cells)
@@ -168,7 +167,7 @@ proof fn verdict_is_plain(judged: Verdict) {
     :current(dates) | :expired(dates) => reading_is_plain(dates)
     :uncertain(found) => {
       // Each reading is plain, and so is the word between them.
-      prove every dates in found { is_plain(spaced_dates(dates)) } by { reading_is_plain(dates) }
+      prove every dates in found { is_plain(spaced_dates(dates)) }
     }
     :undated(_) => {}
   }

@@ -45,6 +45,7 @@ pub proof fn keeping_longer_only_shows_a_pass(
   spec longer = resolve(pass, offsets, saved, today, more).judged
   claim longer == shorter or shorter is :expired(dates) and longer == :current(dates)
 
+  // The readings come from the saved dates alone, so only the status can differ.
   same_readings(shorter, longer, pass, offsets, saved, saved, today, today, fewer, more)
 }
 
